@@ -55,7 +55,8 @@ pub spec fn is_justified(verdict: Verdict, answer: Answer?, evidence: [Measureme
   match verdict {
     :consistent => is_spared and confirms(answer, evidence)
     :excluded(at) => rules_out(answer, evidence, at)
-    :undecided(_) => is_spared and not confirms(answer, evidence)
+    :undecided(doubt) =>
+      is_spared and not confirms(answer, evidence) and (doubt == :not_asked) == (answer is none)
   }
 }
 
