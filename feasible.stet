@@ -1,2 +1,60 @@
 // Finds the values of some unknowns that fit the evidence, by asking the caller's model for bounds
 // on what each region of a grid predicts.
+
+import ./src/evidence { Answer, Measurement }
+import ./src/grid { Unknown, are_ranges_of, is_grid_cell, is_ruled, whole_box }
+import ./src/problem { BadProblem, check_problem }
+import ./src/range { Range }
+import ./src/search { Region, ask, explore, is_settled, regions_at }
+
+// A grid that has been divided into consistent, excluded and undecided regions.
+pub type Paving {
+  unknowns: List<Unknown>,
+  evidence: List<Measurement>,
+  regions: List<Region>,
+  model_calls: Size,
+}
+  claim every unknown in @unknowns { is_ruled(unknown) }
+  // Each cell of the grid is in exactly one region, and no region has any other cell.
+  claim every cell: List<Int> {
+    regions_at(cell, @regions) == if is_grid_cell(cell, @unknowns) { 1 } else { 0 }
+  }
+  claim every region in @regions { is_settled(region, @unknowns, @evidence) }
+
+// Divides the grid of the unknowns, calling the model at most max_calls times. The model is given
+// a range for each unknown, in order.
+export fn Paving.new(
+  unknowns: [Unknown],
+  evidence: [Measurement],
+  max_calls: Size,
+  model: fn([Range]) -> Answer,
+) -> Paving fails BadProblem {
+  claim if succeeds {
+    identical(result.unknowns, unknowns) and identical(result.evidence, evidence)
+  }
+
+  claim ask.calls.size <= max_calls
+  claim if succeeds { ask.calls.size == result.model_calls }
+
+  // A region's answer is one that the model gave for that region's own ranges, and it only lacks
+  // one if the calls ran out.
+  claim if succeeds {
+    every region in result.regions {
+      if region.answer is some(answer) {
+        any ask(ranges, _) returned given {
+          are_ranges_of(ranges, region.box, unknowns) and identical(answer, given)
+        }
+      } else {
+        result.model_calls == max_calls
+      }
+    }
+  }
+
+  check_problem(unknowns, evidence)
+  findings = explore([whole_box(unknowns)], unknowns, evidence, max_calls, model)
+  Paving { unknowns, evidence, regions: take findings.regions, model_calls: findings.model_calls }
+}
+
+export fn Paving.unknowns(self) -> [Unknown] { @unknowns }
+export fn Paving.evidence(self) -> [Measurement] { @evidence }
+export fn Paving.regions(self) -> [Region] { @regions }

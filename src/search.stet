@@ -61,9 +61,7 @@ pub fn explore(
 
   claim ask.calls.size == result.model_calls and result.model_calls <= max_calls
 
-  var open = Deque<List<Span>>(), regions = List<Region>(), model_calls: Size = 0
-  for box in boxes { open.push_back(box) }
-
+  var open = Deque.of(copy boxes), regions = List<Region>(), model_calls: Size = 0
   while open.pop_front() is some(box) {
     invariant every cell: List<Int> {
       regions_at(cell, regions) + boxes_at(cell, open.items()) == boxes_at(cell, boxes)

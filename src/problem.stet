@@ -1,0 +1,52 @@
+// Checks the unknowns and the evidence that a caller gives, before the model is asked anything.
+
+import ./evidence { Measurement }
+import ./grid { Unknown, is_ruled }
+
+// Each case that has a Text has the name at fault.
+pub type BadProblem = blank_name | repeated_name(Text) | bad_grid(Text) | bad_measurement(Text)
+
+BadProblem is Shown {
+  fn text(self) -> Text {
+    match self {
+      :blank_name => "every unknown and every measurement needs a name"
+      :repeated_name(name) => "the name \"{name}\" is used twice"
+      :bad_grid(name) => "the unknown \"{name}\" needs two or more finite grid lines, lowest first"
+      :bad_measurement(name) => "the range of the measurement \"{name}\" holds no number"
+    }
+  }
+}
+
+export fn BadProblem.message(self) -> Text { "{self}" }
+
+pub fn check_problem(unknowns: [Unknown], evidence: [Measurement]) fails BadProblem {
+  claim if succeeds {
+    every unknown in unknowns { is_ruled(unknown) }
+  }
+
+  claim if succeeds {
+    every measurement in evidence { measurement.range.is_valid() }
+  }
+
+  // An unknown that was measured directly may share its name with that measurement.
+  check_names(unknowns.map(unknown => unknown.name))
+  check_names(evidence.map(measurement => measurement.name))
+
+  for unknown in unknowns {
+    if not unknown.is_valid() { fail :bad_grid(unknown.name) }
+  }
+
+  // Every prediction would miss a range whose ends were swapped.
+  for measurement in evidence {
+    if not measurement.range.is_valid() { fail :bad_measurement(measurement.name) }
+  }
+}
+
+fn check_names(names: [Text]) fails BadProblem {
+  var seen = Set<Text>()
+  for name in names {
+    if name.is_blank() { fail :blank_name }
+    if seen.has(name) { fail :repeated_name(name) }
+    seen.add(name)
+  }
+}
