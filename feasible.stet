@@ -6,6 +6,7 @@ import ./src/grid { Unknown, are_ranges_of, is_grid_cell, is_ruled, whole_box }
 import ./src/problem { BadProblem, check_problem }
 import ./src/range { Range }
 import ./src/search { Region, ask, explore, is_settled, regions_at }
+import ./src/summary { Limit, Tally, are_limits_of, is_kept, limits_of, tally_of }
 
 // A grid that has been divided into consistent, excluded and undecided regions.
 pub type Paving {
@@ -58,3 +59,16 @@ export fn Paving.new(
 export fn Paving.unknowns(self) -> [Unknown] { @unknowns }
 export fn Paving.evidence(self) -> [Measurement] { @evidence }
 export fn Paving.regions(self) -> [Region] { @regions }
+
+// How often the model was called to make this paving.
+export fn Paving.model_calls(self) -> Size { @model_calls }
+
+export fn Paving.tally(self) -> Tally { tally_of(@regions) }
+
+// Returns the outer limits of each unknown, in order, or none if every region is excluded.
+export fn Paving.limits(self) -> List<Limit>? {
+  claim (result is not none) == any region in @regions { is_kept(region) }
+  claim if result is some(limits) { are_limits_of(limits, @regions, @unknowns) }
+
+  limits_of(@regions, @unknowns)
+}

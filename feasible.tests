@@ -36,3 +36,51 @@ test "names have to tell things apart" {
   expect pave_directly([unit_grid(" ", 8)], []) fails :blank_name
   expect pave_directly([x], [measured("", 1.0, 2.0)]) fails :blank_name
 }
+
+fn ends_of(limits: List<Limit>?) -> List<(F64, F64)>? {
+  limits.map(found => found.map(limit => (limit.range.low, limit.range.high)))
+}
+
+test "the limits take in the undecided cells around the consistent ones" {
+  paving = pave_directly([unit_grid("x", 8)], [measured("x", 2.5, 6.5)])
+  expect ends_of(paving.limits()) == [(2.0, 7.0)]
+  expect paving.tally() == Tally { consistent: 2, overlaps: 2, excluded: 2 }
+  expect paving.model_calls() == 11
+}
+
+test "there are no limits when nothing fits" {
+  expect pave_directly([unit_grid("x", 8)], [measured("x", 20.0, 30.0)]).limits() is none
+}
+
+test "limits say when it's the grid that set them" {
+  evidence = [measured("x", -5.0, 2.5), measured("y", 4.5, 50.0)]
+  limits = pave_directly([unit_grid("x", 8), unit_grid("y", 8)], evidence).limits()
+  expect limits == [
+    Limit {
+      range: Range { low: 0.0, high: 3.0 },
+      reaches_grid_low: true,
+      reaches_grid_high: false,
+    },
+    Limit {
+      range: Range { low: 4.0, high: 8.0 },
+      reaches_grid_low: false,
+      reaches_grid_high: true,
+    },
+  ]
+}
+
+test "cells where the model fails count toward the limits" {
+  paving = Paving.new([unit_grid("x", 8)], [measured("x", 2.5, 3.5)], 100, ranges => {
+    if ranges[0].high == 8.0 { return :failed([]) }
+    if ranges[0].low == 0.0 { :bounds([]) } else { direct_model(ranges) }
+  })
+
+  expect ends_of(paving.limits()) == [(0.0, 8.0)]
+  expect paving.tally() == Tally { overlaps: 2, model_failed: 1, bad_bounds: 1, excluded: 3 }
+}
+
+test "regions that the calls didn't reach count toward the limits" {
+  paving = Paving.new([unit_grid("x", 8)], [measured("x", 2.5, 3.5)], 3, direct_model)
+  expect ends_of(paving.limits()) == [(0.0, 4.0)]
+  expect paving.tally() == Tally { not_asked: 2, excluded: 1 }
+}

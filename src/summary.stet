@@ -1,0 +1,104 @@
+// Sums up a list of regions as outer limits and counts.
+
+import ./grid { Unknown, is_on_grid, is_ruled }
+import ./range { Range }
+import ./search { Region }
+
+// The outer limits of one unknown. Where they reach an end of its grid, it's the grid that set that
+// limit, and values beyond it may fit the evidence too.
+pub data Limit { range: Range, reaches_grid_low: Bool, reaches_grid_high: Bool }
+
+// How many regions have each verdict. The four in the middle are the undecided ones.
+pub data Tally {
+  consistent: Size = 0,
+  overlaps: Size = 0,
+  model_failed: Size = 0,
+  bad_bounds: Size = 0,
+  not_asked: Size = 0,
+  excluded: Size = 0,
+}
+
+pub spec fn is_kept(region: Region) -> Bool { region.verdict is not :excluded(_) }
+
+// Whether the range holds every region that isn't excluded, and each end is the end of such a one.
+pub spec fn is_outer_range(range: Range, regions: [Region], axis: Int, lines: [F64]) -> Bool {
+  holds_all = every region in regions {
+    if is_kept(region) {
+      range.low <= lines[region.box[axis].start] and lines[region.box[axis].end] <= range.high
+    }
+  }
+
+  holds_all
+    and (any region in regions {
+      is_kept(region) and range.low == lines[region.box[axis].start]
+    })
+    and (any region in regions {
+      is_kept(region) and range.high == lines[region.box[axis].end]
+    })
+}
+
+pub spec fn are_limits_of(limits: [Limit], regions: [Region], unknowns: [Unknown]) -> Bool {
+  limits.size == unknowns.size and every axis in 0..unknowns.size {
+    is_outer_range(limits[axis].range, regions, axis, unknowns[axis].lines)
+  }
+}
+
+// Returns a Limit for each unknown, or none if every region is excluded.
+pub fn limits_of(regions: [Region], unknowns: [Unknown]) -> List<Limit>? {
+  proved require every unknown in unknowns { is_ruled(unknown) }
+  proved require every region in regions { is_on_grid(region.box, unknowns) }
+  claim (result is not none) == any region in regions { is_kept(region) }
+  claim if result is some(limits) { are_limits_of(limits, regions, unknowns) }
+
+  if regions.all(region => region.verdict is :excluded(_)) { return none }
+  List.filled_by(unknowns.size, axis => limit_of(regions, axis, unknowns[axis]))
+}
+
+fn limit_of(regions: [Region], axis: Size, unknown: Unknown) -> Limit {
+  proved require is_ruled(unknown), any region in regions { is_kept(region) }
+  proved require every region in regions {
+    axis < region.box.size and region.box[axis].end < unknown.lines.size
+  }
+
+  claim is_outer_range(result.range, regions, axis, unknown.lines)
+
+  lines = unknown.lines
+  last = lines.size - 1
+  var start: Int = last, end = 0
+  for at, region in regions {
+    invariant 0 <= start <= last and 0 <= end <= last
+    invariant every seen in regions[..at] {
+      if is_kept(seen) { start <= seen.box[axis].start and seen.box[axis].end <= end }
+    }
+
+    invariant start == last
+      or any seen in regions[..at] { is_kept(seen) and seen.box[axis].start == start }
+    invariant end == 0 or any seen in regions[..at] { is_kept(seen) and seen.box[axis].end == end }
+
+    if region.verdict is :excluded(_) { continue }
+    start = min(start, region.box[axis].start)
+    end = max(end, region.box[axis].end)
+  }
+
+  Limit {
+    range: Range { low: lines[start], high: lines[end] },
+    reaches_grid_low: start == 0,
+    reaches_grid_high: end == last,
+  }
+}
+
+pub fn tally_of(regions: [Region]) -> Tally {
+  var tally = Tally {}
+  for region in regions {
+    match region.verdict {
+      :consistent => tally.consistent += 1
+      :undecided(:overlaps) => tally.overlaps += 1
+      :undecided(:model_failed) => tally.model_failed += 1
+      :undecided(:bad_bounds) => tally.bad_bounds += 1
+      :undecided(:not_asked) => tally.not_asked += 1
+      :excluded(_) => tally.excluded += 1
+    }
+  }
+
+  tally
+}
