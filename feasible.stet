@@ -5,8 +5,9 @@ import ./src/evidence { Answer, Measurement }
 import ./src/grid { Unknown, are_ranges_of, is_grid_cell, is_ruled, whole_box }
 import ./src/problem { BadProblem, check_problem }
 import ./src/range { Range }
-import ./src/search { Region, ask, explore, is_settled, regions_at }
-import ./src/summary { Limit, Tally, are_limits_of, is_kept, limits_of, tally_of }
+import ./src/search { Region, ask, explore, is_kept, is_settled, regions_at }
+import ./src/summary { Limit, Tally, are_limits_of, limits_of, tally_of }
+import ./src/withholding { is_withheld_from, keeps_box, reopen, stays, withhold }
 
 // A grid that has been divided into consistent, excluded and undecided regions.
 pub type Paving {
@@ -71,4 +72,66 @@ export fn Paving.limits(self) -> List<Limit>? {
   claim if result is some(limits) { are_limits_of(limits, @regions, @unknowns) }
 
   limits_of(@regions, @unknowns)
+}
+
+// Returns the paving that results when the measurement at that position is withheld. That
+// measurement keeps its place, with a range that allows any value.
+//
+// Only the regions that nothing else excludes are explored again, with at most max_calls more calls
+// of the model. A fresh search could spend its calls elsewhere, and end up with narrower limits.
+export fn Paving.without(
+  self,
+  withheld: Size,
+  max_calls: Size,
+  model: fn([Range]) -> Answer,
+) -> Paving {
+  require withheld < @evidence.size, "there's no measurement at that position"
+  claim identical(result.unknowns, @unknowns)
+  claim is_withheld_from(result.evidence, @evidence, withheld)
+  claim ask.calls.size == result.model_calls and result.model_calls <= max_calls
+  claim every region in result.regions { region.verdict != :excluded(withheld) }
+
+  // No region that counted toward the limits is lost.
+  claim every before in @regions {
+    if is_kept(before) { keeps_box(result.regions, before.box) }
+  }
+
+  // A region's answer is the one that it had before, or else is as in Paving.new.
+  claim every region in result.regions {
+    (any before in @regions {
+      before.box == region.box and identical(before.answer, region.answer)
+    })
+      or if region.answer is some(answer) {
+        any ask(ranges, _) returned given {
+          are_ranges_of(ranges, region.box, @unknowns) and identical(answer, given)
+        }
+      } else {
+        result.model_calls == max_calls
+      }
+  }
+
+  evidence = withhold(@evidence, withheld)
+  prove every before in @regions {
+    if is_kept(before) { stays(before, evidence) }
+  }
+
+  (unchanged, boxes) = reopen(@regions, evidence)
+  findings = explore(boxes, @unknowns, evidence, max_calls, model)
+  Paving {
+    unknowns: @unknowns,
+    evidence,
+    regions: unchanged + findings.regions,
+    model_calls: findings.model_calls,
+  }
+}
+
+// What's left of the limits when one measurement is withheld.
+pub data Widening { limits: List<Limit>?, tally: Tally }
+
+// Withholds each measurement in turn, with at most max_calls more calls of the model for each.
+export fn Paving.widenings(self, max_calls: Size, model: fn([Range]) -> Answer) -> List<Widening> {
+  List.filled_by(@evidence.size, withheld => {
+    paving = @without(withheld, max_calls, model)
+    Widening { limits: paving.limits(), tally: paving.tally() }
+  })
 }

@@ -84,3 +84,53 @@ test "regions that the calls didn't reach count toward the limits" {
   expect ends_of(paving.limits()) == [(0.0, 4.0)]
   expect paving.tally() == Tally { not_asked: 2, excluded: 1 }
 }
+
+// Predicts x twice, as if two witnesses had seen it.
+fn two_witness_model(ranges: [Range]) -> Answer { :bounds([ranges[0], ranges[0]]) }
+
+fn pave_for_witnesses(ann: (F64, F64), bo: (F64, F64), max_calls: Size = 100) -> Paving {
+  evidence = [measured("ann", ann.0, ann.1), measured("bo", bo.0, bo.1)]
+  Paving.new([unit_grid("x", 16)], evidence, max_calls, two_witness_model)
+}
+
+fn widened_ends(paving: Paving, max_calls: Size) -> List<List<(F64, F64)>?> {
+  paving.widenings(max_calls, two_witness_model).map(widening => ends_of(widening.limits))
+}
+
+test "withholding a measurement widens the limits to what the other allows" {
+  paving = pave_for_witnesses((2.5, 6.5), (4.5, 10.5))
+  expect ends_of(paving.limits()) == [(4.0, 7.0)]
+  expect widened_ends(paving, 100) == [[(4.0, 11.0)], [(2.0, 7.0)]]
+}
+
+test "withholding shows the two sides of a conflict" {
+  paving = pave_for_witnesses((2.5, 3.5), (9.5, 10.5))
+  expect paving.limits() is none
+  expect widened_ends(paving, 100) == [[(9.0, 11.0)], [(2.0, 4.0)]]
+}
+
+test "a region that misses both stays excluded, by the other, with no call" {
+  paving = pave_for_witnesses((20.0, 30.0), (40.0, 50.0))
+  expect paving.regions().map(region => region.verdict) == [:excluded(0)]
+
+  rest = paving.without(0, 100, two_witness_model)
+  expect rest.regions().map(region => region.verdict) == [:excluded(1)]
+  expect rest.model_calls() == 0
+}
+
+test "with no calls to spend, a reopened region counts in full" {
+  expect widened_ends(pave_for_witnesses((2.5, 6.5), (4.5, 10.5)), 0)[0] == [(4.0, 16.0)]
+}
+
+test "more calls while withholding don't narrow limits that a few calls left wide" {
+  paving = pave_for_witnesses((2.5, 3.5), (2.5, 3.5), max_calls: 3)
+  expect ends_of(paving.limits()) == [(0.0, 8.0)]
+  expect widened_ends(paving, 100) == [[(0.0, 8.0)], [(0.0, 8.0)]]
+}
+
+test "with every measurement withheld, the whole grid is consistent" {
+  first = pave_for_witnesses((2.5, 6.5), (4.5, 10.5)).without(0, 100, two_witness_model)
+  second = first.without(1, 100, two_witness_model)
+  expect second.regions().all(region => region.verdict == :consistent)
+  expect ends_of(second.limits()) == [(0.0, 16.0)]
+}

@@ -17,6 +17,8 @@ pub spec fn boxes_at(cell: [Int], boxes: [List<Span>]) -> Int {
   boxes.count(box => holds(box, cell))
 }
 
+pub spec fn is_kept(region: Region) -> Bool { region.verdict is not :excluded(_) }
+
 // Whether the region's verdict is justified, and splitting has nothing more to offer it.
 pub spec fn is_settled(region: Region, unknowns: [Unknown], evidence: [Measurement]) -> Bool {
   is_on_grid(region.box, unknowns)

@@ -2,7 +2,7 @@
 
 import ./grid { Unknown, is_on_grid, is_ruled }
 import ./range { Range }
-import ./search { Region }
+import ./search { Region, is_kept }
 
 // The outer limits of one unknown. Where they reach an end of its grid, it's the grid that set that
 // limit, and values beyond it may fit the evidence too.
@@ -17,8 +17,6 @@ pub data Tally {
   not_asked: Size = 0,
   excluded: Size = 0,
 }
-
-pub spec fn is_kept(region: Region) -> Bool { region.verdict is not :excluded(_) }
 
 // Whether the range holds every region that isn't excluded, and each end is the end of such a one.
 pub spec fn is_outer_range(range: Range, regions: [Region], axis: Int, lines: [F64]) -> Bool {

@@ -1,0 +1,70 @@
+// Takes one measurement out of the evidence, and finds the regions that this opens up again.
+
+import ./evidence { Measurement, confirms, judge, rules_out }
+import ./grid { Span, is_one_cell }
+import ./range { any_value }
+import ./search { Region, boxes_at, is_kept, next_boxes, regions_at }
+
+pub spec fn is_withheld_from(after: [Measurement], before: [Measurement], withheld: Int) -> Bool {
+  after.size == before.size and every at in 0..before.size {
+    after[at].name == before[at].name
+      and identical(after[at].range, if at == withheld { any_value } else { before[at].range })
+  }
+}
+
+// The withheld measurement stays in the list, so that the model's bounds still line up with it.
+pub fn withhold(evidence: [Measurement], withheld: Size) -> List<Measurement> {
+  proved require withheld < evidence.size
+  claim is_withheld_from(result, evidence, withheld)
+
+  var rest = copy evidence
+  rest[withheld].range = any_value
+  rest
+}
+
+// Whether the evidence gives no reason to exclude the region, or to split it.
+pub spec fn stays(region: Region, evidence: [Measurement]) -> Bool {
+  (every at in 0..evidence.size { not rules_out(region.answer, evidence, at) })
+    and (region.answer is none or is_one_cell(region.box) or confirms(region.answer, evidence))
+}
+
+pub spec fn keeps_box(regions: [Region], box: [Span]) -> Bool {
+  any region in regions { is_kept(region) and region.box == box }
+}
+
+fn judged_again(region: Region, evidence: [Measurement]) -> Region {
+  Region { ..region, verdict: judge(region.answer, evidence) }
+}
+
+// Judges each region again by the answer that it already has. Returns the regions that are still
+// settled, and the halves of the others.
+pub fn reopen(regions: [Region], evidence: [Measurement]) -> (List<Region>, List<List<Span>>) {
+  claim every cell: List<Int> {
+    regions_at(cell, result.0) + boxes_at(cell, result.1) == regions_at(cell, regions)
+  }
+
+  claim every before in regions {
+    if stays(before, evidence) { keeps_box(result.0, before.box) }
+  }
+
+  var settled = List<Region>(), boxes = List<List<Span>>()
+  for at, before in regions {
+    invariant every cell: List<Int> {
+      regions_at(cell, settled) + boxes_at(cell, boxes) == regions_at(cell, regions[..at])
+    }
+
+    invariant every seen in regions[..at] {
+      if stays(seen, evidence) { keeps_box(settled, seen.box) }
+    }
+
+    region = judged_again(before, evidence)
+    if next_boxes(region) is some((lower, upper)) {
+      boxes.push(lower)
+      boxes.push(upper)
+    } else {
+      settled.push(region)
+    }
+  }
+
+  (settled, boxes)
+}
