@@ -6,7 +6,7 @@ import ./src/grid { Unknown, are_ranges_of, is_grid_cell, is_ruled, whole_box }
 import ./src/problem { BadProblem, check_problem }
 import ./src/range { Range }
 import ./src/search { Region, ask, explore, is_kept, is_settled, regions_at }
-import ./src/summary { Limit, Tally, are_limits_of, limits_of, tally_of }
+import ./src/summary { Limit, Tally, are_limits_of, encloses, limits_of, tally_of }
 import ./src/withholding { is_withheld_from, keeps_box, reopen, stays, withhold }
 
 // A grid that has been divided into consistent, excluded and undecided regions.
@@ -91,10 +91,12 @@ export fn Paving.without(
   claim ask.calls.size == result.model_calls and result.model_calls <= max_calls
   claim every region in result.regions { region.verdict != :excluded(withheld) }
 
-  // No region that counted toward the limits is lost.
+  // No region that counted toward the limits is lost, so they never narrow.
   claim every before in @regions {
     if is_kept(before) { keeps_box(result.regions, before.box) }
   }
+
+  claim encloses(result.limits(), @limits())
 
   // A region's answer is the one that it had before, or else is as in Paving.new.
   claim every region in result.regions {
@@ -130,6 +132,9 @@ pub data Widening { limits: List<Limit>?, tally: Tally }
 
 // Withholds each measurement in turn, with at most max_calls more calls of the model for each.
 export fn Paving.widenings(self, max_calls: Size, model: fn([Range]) -> Answer) -> List<Widening> {
+  claim result.size == @evidence.size
+  claim every widening in result { encloses(widening.limits, @limits()) }
+
   List.filled_by(@evidence.size, withheld => {
     paving = @without(withheld, max_calls, model)
     Widening { limits: paving.limits(), tally: paving.tally() }

@@ -7,6 +7,12 @@ pub spec fn Range.has(self, value: F64) -> Bool { @low <= value <= @high }
 
 // Whether the range holds any real number. One with a NaN, or with its ends swapped, doesn't.
 pub fn Range.is_valid(self) -> Bool {
+  claim result == any value: F64 { value.is_finite() and @has(value) }
+
+  prove if @low <= @high and @low < F64.infinity() and @high > -F64.infinity() {
+    (@low.is_finite() and @has(@low)) or (@high.is_finite() and @has(@high)) or @has(0.0)
+  }
+
   @low <= @high and @low < F64.infinity() and @high > -F64.infinity()
 }
 
@@ -15,6 +21,8 @@ pub fn Range.misses(self, other: Range) -> Bool {
   claim if result {
     every value: F64 { not (@has(value) and other.has(value)) }
   }
+
+  claim if @is_valid() and other.is_valid() and not result { @has(other.low) or other.has(@low) }
 
   @high < other.low or other.high < @low
 }
@@ -25,6 +33,8 @@ pub fn Range.is_within(self, other: Range) -> Bool {
       if @has(value) { other.has(value) }
     }
   }
+
+  claim if other.has(@low) and other.has(@high) { result }
 
   other.low <= @low and @high <= other.high
 }

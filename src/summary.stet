@@ -41,6 +41,16 @@ pub spec fn are_limits_of(limits: [Limit], regions: [Region], unknowns: [Unknown
   }
 }
 
+// Whether the outer limits take in the inner ones. Any limits take in none.
+pub spec fn encloses(outer: List<Limit>?, inner: List<Limit>?) -> Bool {
+  narrow = inner else return true
+  wide = outer else return false
+  wide.size == narrow.size and every axis in 0..wide.size {
+    wide[axis].range.low <= narrow[axis].range.low
+      and narrow[axis].range.high <= wide[axis].range.high
+  }
+}
+
 // Returns a Limit for each unknown, or none if every region is excluded.
 pub fn limits_of(regions: [Region], unknowns: [Unknown]) -> List<Limit>? {
   proved require every unknown in unknowns { is_ruled(unknown) }

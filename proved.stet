@@ -1,0 +1,74 @@
+// What an expert relies on, stated in real values and not in cells or verdicts.
+
+import ./feasible { Paving }
+import ./src/evidence { is_usable }
+import ./src/grid { Span, Unknown, holds, is_grid_cell }
+import ./src/search { regions_at }
+
+spec fn is_in_starting_ranges(point: [F64], unknowns: [Unknown]) -> Bool {
+  point.size == unknowns.size and every axis in 0..point.size {
+    lines = unknowns[axis].lines
+    lines.size >= 2 and lines[0] <= point[axis] <= lines[lines.size - 1]
+  }
+}
+
+spec fn is_in_box(point: [F64], box: [Span], unknowns: [Unknown]) -> Bool {
+  every axis in 0..point.size {
+    lines = unknowns[axis].lines
+    lines[box[axis].start] <= point[axis] <= lines[box[axis].end]
+  }
+}
+
+// Whether the usable bounds that the model gave for the regions around a point hold its true
+// outcomes.
+spec fn is_model_true_at(point: [F64], outcomes: [F64], paving: Paving) -> Bool {
+  every region in paving.regions() {
+    if is_in_box(point, region.box, paving.unknowns())
+        and region.answer is some(:bounds(bounds))
+        and is_usable(bounds, paving.evidence()) {
+      every at in 0..outcomes.size { bounds[at].has(outcomes[at]) }
+    }
+  }
+}
+
+// Take any values of the unknowns whose true outcomes fit every measurement. They're inside the
+// limits, however little the model says and wherever it fails, so long as it doesn't lie.
+pub proof fn what_fits_is_never_left_out(paving: Paving, point: [F64], outcomes: [F64]) {
+  require is_in_starting_ranges(point, paving.unknowns())
+  require outcomes.size == paving.evidence().size
+  require every at in 0..outcomes.size { paving.evidence()[at].range.has(outcomes[at]) }
+  require is_model_true_at(point, outcomes, paving)
+
+  claim paving.limits() is some(limits)
+    and limits.size == point.size
+    and every axis in 0..point.size { limits[axis].range.has(point[axis]) }
+
+  unknowns = paving.unknowns()
+  cell = range_list(0, point.size).map(axis => cell_at(point[axis], unknowns[axis].lines))
+  prove is_grid_cell(cell, unknowns)
+  prove regions_at(cell, paving.regions()) == 1
+  prove any region in paving.regions() { holds(region.box, cell) }
+  prove every region in paving.regions() {
+    if holds(region.box, cell) { is_in_box(point, region.box, unknowns) }
+  }
+
+  prove every region in paving.regions() {
+    if holds(region.box, cell) { region.verdict is not :excluded(_) }
+  }
+}
+
+// Returns a cell that has the value.
+spec fn cell_at(value: F64, lines: [F64]) -> Int {
+  claim if lines.size >= 2
+      and lines[0] <= value <= lines[lines.size - 1]
+      and every line in lines { line.is_finite() } {
+    0 <= result < lines.size - 1 and lines[result] <= value <= lines[result + 1]
+  }
+
+  if lines.size <= 2 { return 0 }
+  if lines[lines.size - 2] <= value {
+    lines.size - 2
+  } else {
+    cell_at(value, lines[..lines.size - 1])
+  }
+}
