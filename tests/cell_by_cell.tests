@@ -1,0 +1,135 @@
+// Compares the library with a plain version that looks at every cell, and never splits anything.
+
+import ../feasible { Paving }
+import ../src/evidence { Answer, Measurement }
+import ../src/grid { Unknown }
+import ../src/range { Range }
+import ../src/summary { Limit }
+
+type Cells = Int where 1 <= it <= 9
+type Reading = Int where -9 <= it <= 20
+type Spread = Int where 0 <= it <= 20
+
+// A grid of whole numbers, x by y. The measurements are of x + y, x - y and x * y.
+data Case {
+  width: Cells,
+  height: Cells,
+  readings: [(Reading, Spread); 3],
+  fails_at: (Cells, Cells)?,
+}
+
+fn Case.unknowns(self) -> List<Unknown> {
+  [
+    Unknown { name: "x", lines: List.filled_by(@width + 1, at => F64(at)) },
+    Unknown { name: "y", lines: List.filled_by(@height + 1, at => F64(at)) },
+  ]
+}
+
+fn Case.evidence(self) -> List<Measurement> {
+  List.filled_by(3, at => {
+    (low, spread) = @readings[at]
+    Measurement { name: "reading {at}", range: Range { low: F64(low), high: F64(low + spread) } }
+  })
+}
+
+fn Case.predict(self, ranges: [Range]) -> Answer {
+  x = ranges[0]
+  y = ranges[1]
+  if @fails_at is some((bad_x, bad_y))
+      and x.low <= F64(bad_x) <= x.high
+      and y.low <= F64(bad_y) <= y.high {
+    return :failed([])
+  }
+
+  :bounds([
+    Range { low: x.low + y.low, high: x.high + y.high },
+    Range { low: x.low - y.high, high: x.high - y.low },
+    Range { low: x.low * y.low, high: x.high * y.high },
+  ])
+}
+
+fn Case.pave(self, max_calls: Size) -> Paving {
+  Paving.new(@unknowns(), @evidence(), max_calls, ranges => @predict(ranges))
+}
+
+type Kind = consistent | excluded | undecided
+
+fn Case.plain_kind(self, x: Int, y: Int, withheld: Int?) -> Kind {
+  cell = [Range { low: F64(x), high: F64(x + 1) }, Range { low: F64(y), high: F64(y + 1) }]
+  :bounds(bounds) = @predict(cell) else return :undecided
+  var kind = Kind.consistent
+  for at, (low, spread) in @readings {
+    if at == withheld { continue }
+    if bounds[at].high < F64(low) or bounds[at].low > F64(low + spread) { return :excluded }
+    if bounds[at].low < F64(low) or bounds[at].high > F64(low + spread) { kind = :undecided }
+  }
+
+  kind
+}
+
+fn Case.plain_limits(self, withheld: Int?) -> List<Limit>? {
+  var xs = List<Int>(), ys = List<Int>()
+  for x in 0..@width {
+    for y in 0..@height {
+      if @plain_kind(x, y, withheld) == :excluded { continue }
+      xs.push(x)
+      ys.push(y)
+    }
+  }
+
+  [try plain_limit(xs, @width), try plain_limit(ys, @height)]
+}
+
+fn plain_limit(kept: [Int], cells: Int) -> Limit? {
+  Limit {
+    range: Range { low: F64(try kept.min()), high: F64((try kept.max()) + 1) },
+    reaches_grid_low: kept.has(0),
+    reaches_grid_high: kept.has(cells - 1),
+  }
+}
+
+// Returns the kind of each region that has the cell.
+fn kinds_at(paving: Paving, x: Int, y: Int) -> List<Kind> {
+  around = paving.regions().filter(
+    region => region.box[0].start <= x < region.box[0].end
+      and region.box[1].start <= y < region.box[1].end
+  )
+  around.map(region => match region.verdict {
+    :consistent => Kind.consistent
+    :excluded(_) => Kind.excluded
+    :undecided(_) => Kind.undecided
+  })
+}
+
+test "with calls to spare, every cell has the plain version's verdict" (case: Case) {
+  withheld: Int? = each(none, 0, 1, 2)
+  var paving = case.pave(1000)
+  if withheld is some(at) {
+    paving = paving.without(at, 1000, ranges => case.predict(ranges))
+  }
+
+  for x in 0..case.width {
+    for y in 0..case.height {
+      expect kinds_at(paving, x, y) == [case.plain_kind(x, y, withheld)]
+    }
+  }
+}
+
+test "with calls to spare, all the limits are the plain version's" (case: Case) {
+  paving = case.pave(1000)
+  expect paving.limits() == case.plain_limits(none)
+
+  widenings = paving.widenings(1000, ranges => case.predict(ranges))
+  expect widenings.map(widening => widening.limits)
+    == List.filled_by(3, at => case.plain_limits(at))
+}
+
+test "with few calls, a cell has the plain verdict or is undecided" (case: Case, calls: Spread) {
+  paving = case.pave(calls)
+  for x in 0..case.width {
+    for y in 0..case.height {
+      kinds = kinds_at(paving, x, y)
+      expect kinds == [case.plain_kind(x, y, none)] or kinds == [Kind.undecided]
+    }
+  }
+}
