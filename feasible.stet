@@ -5,7 +5,7 @@ import ./src/evidence { Answer, Measurement }
 import ./src/grid { Unknown, are_ranges_of, is_grid_cell, is_ruled, whole_box }
 import ./src/problem { BadProblem, check_problem }
 import ./src/range { Range }
-import ./src/search { Region, ask, explore, is_kept, is_settled, regions_at }
+import ./src/search { Calls, Region, ask, explore, is_kept, is_settled, regions_at }
 import ./src/summary { Limit, Tally, are_limits_of, encloses, limits_of, tally_of }
 import ./src/withholding { is_withheld_from, keeps_box, reopen, stays, withhold }
 
@@ -14,7 +14,7 @@ pub type Paving {
   unknowns: List<Unknown>,
   evidence: List<Measurement>,
   regions: List<Region>,
-  model_calls: Size,
+  model_calls: Calls,
 }
   claim every unknown in @unknowns { is_ruled(unknown) }
   // Each cell of the grid is in exactly one region, and no region has any other cell.
@@ -28,7 +28,7 @@ pub type Paving {
 export fn Paving.new(
   unknowns: [Unknown],
   evidence: [Measurement],
-  max_calls: Size,
+  max_calls: Calls,
   model: fn([Range]) -> Answer,
 ) -> Paving fails BadProblem {
   claim if succeeds {
@@ -62,7 +62,7 @@ export fn Paving.evidence(self) -> [Measurement] { @evidence }
 export fn Paving.regions(self) -> [Region] { @regions }
 
 // How often the model was called to make this paving.
-export fn Paving.model_calls(self) -> Size { @model_calls }
+export fn Paving.model_calls(self) -> Calls { @model_calls }
 
 export fn Paving.tally(self) -> Tally { tally_of(@regions) }
 
@@ -82,7 +82,7 @@ export fn Paving.limits(self) -> List<Limit>? {
 export fn Paving.without(
   self,
   withheld: Size,
-  max_calls: Size,
+  max_calls: Calls,
   model: fn([Range]) -> Answer,
 ) -> Paving {
   require withheld < @evidence.size, "there's no measurement at that position"
@@ -131,7 +131,7 @@ export fn Paving.without(
 pub data Widening { limits: List<Limit>?, tally: Tally }
 
 // Withholds each measurement in turn, with at most max_calls more calls of the model for each.
-export fn Paving.widenings(self, max_calls: Size, model: fn([Range]) -> Answer) -> List<Widening> {
+export fn Paving.widenings(self, max_calls: Calls, model: fn([Range]) -> Answer) -> List<Widening> {
   claim result.size == @evidence.size
   claim every widening in result { encloses(widening.limits, @limits()) }
 

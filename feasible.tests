@@ -134,3 +134,8 @@ test "with every measurement withheld, the whole grid is consistent" {
   expect second.regions().all(region => region.verdict == :consistent)
   expect ends_of(second.limits()) == [(0.0, 16.0)]
 }
+
+test "the largest Int is a good allowance of calls" {
+  paving = Paving.new([unit_grid("x", 8)], [measured("x", 2.5, 6.5)], Int.max_value(), direct_model)
+  expect paving.model_calls() == 11
+}

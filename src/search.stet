@@ -7,7 +7,8 @@ import ./range { Range }
 // A box of the grid, with the model's answer for that very box, if it was asked.
 pub data Region { box: List<Span>, answer: Answer?, verdict: Verdict }
 
-pub data Findings { regions: List<Region>, model_calls: Size }
+pub type Calls = Int where it >= 0
+pub data Findings { regions: List<Region>, model_calls: Calls }
 
 pub spec fn regions_at(cell: [Int], regions: [Region]) -> Int {
   regions.count(region => holds(region.box, cell))
@@ -45,7 +46,7 @@ pub fn explore(
   boxes: [List<Span>],
   unknowns: [Unknown],
   evidence: [Measurement],
-  max_calls: Size,
+  max_calls: Calls,
   model: fn([Range]) -> Answer,
 ) -> Findings {
   proved require every box in boxes { is_on_grid(box, unknowns) }
@@ -63,7 +64,7 @@ pub fn explore(
 
   claim ask.calls.size == result.model_calls and result.model_calls <= max_calls
 
-  var open = Deque.of(copy boxes), regions = List<Region>(), model_calls: Size = 0
+  var open = Deque.of(copy boxes), regions = List<Region>(), model_calls: Calls = 0
   while open.pop_front() is some(box) {
     invariant every cell: List<Int> {
       regions_at(cell, regions) + boxes_at(cell, open.items()) == boxes_at(cell, boxes)
