@@ -36,9 +36,8 @@ export fn even_lines(low: F64, high: F64, cells: Int) -> List<F64>? {
   width = high - low
   if cells < 1 or width < 0.0 or not (width * F64(cells)).is_finite() { return none }
 
-  var lines = List<F64>()
-  lines.reserve(cells + 1)
-  lines.push(low)
+  var lines: List<F64> = [low]
+  lines.reserve(cells)
 
   // Rounding could put a line of a very fine grid just past high.
   for at in 1..cells { lines.push(min(low + width * F64(at) / F64(cells), high)) }

@@ -1,0 +1,210 @@
+// Finds the values of some unknowns that fit the evidence, by asking your model for bounds on what
+// each region of a grid predicts. This C++20 header only carries values to and from the library,
+// which makes every decision.
+//
+// A bad argument throws std::invalid_argument, except that a name that isn't UTF-8 throws
+// std::runtime_error. A lack of memory throws std::bad_alloc.
+#ifndef FEASIBLE_HPP
+#define FEASIBLE_HPP
+
+#include <cfenv>
+#include <cstdint>
+#include <functional>
+#include <memory>
+#include <optional>
+#include <span>
+#include <stdexcept>
+#include <string>
+#include <string_view>
+#include <utility>
+#include <vector>
+
+// Otherwise the C types are hidden, and g++ warns about every class that holds one.
+#ifndef STET_HIDES_NOTHING
+#define STET_HIDES_NOTHING
+#endif
+#include "feasible.h"
+
+namespace feasible {
+
+// { low, high }, including both ends.
+using Range = feasible_Range;
+
+// How many regions are { consistent, overlaps, model_failed, bad_bounds, not_asked, excluded }. The
+// four in the middle are the undecided ones.
+using Tally = feasible_Tally;
+
+// A quantity to find. Cell i of its grid runs from lines[i] to lines[i + 1].
+struct Unknown {
+  std::string name;
+  std::vector<double> lines;
+
+  // Divides low to high into equal cells.
+  static Unknown evenly(std::string name, double low, double high, std::int64_t cells);
+};
+
+// One piece of evidence. The true value is known to lie in the range, whose ends may be infinite.
+struct Measurement {
+  std::string name;
+  Range range;
+};
+
+// Takes a range for each unknown, and returns a range for each measurement, both in order. Those
+// have to hold whatever any point in the given ranges predicts. If the model can't say, it throws.
+using Model = std::function<std::vector<Range>(std::span<const Range>)>;
+
+// The outer limits of one unknown. Where they reach an end of its grid, it's the grid that set that
+// limit, and values beyond it may fit the evidence too.
+struct Limit {
+  std::string name;
+  Range range;
+  bool reaches_grid_low;
+  bool reaches_grid_high;
+};
+
+// A Limit for each unknown, or nothing if no part of the grid fits the evidence.
+using Limits = std::optional<std::vector<Limit>>;
+
+namespace detail {
+
+// Owns all that one call of the library makes.
+class Heap {
+ public:
+  Heap() = default;
+  Heap(const Heap &) = delete;
+  Heap &operator=(const Heap &) = delete;
+  ~Heap() { feasible_free_heap(&heap_); }
+
+  // Calls one of the feasible_try_ functions, and returns its result.
+  template <class Result, class Function, class... Arguments>
+  Result call(Function function, Arguments... arguments) {
+    Result result;
+    feasible_TryStatus status = function(&heap_, arguments..., &result);
+    if (status == feasible_RETURNED) return result;
+    if (status == feasible_OUT_OF_MEMORY) throw std::bad_alloc();
+    throw std::runtime_error(feasible_stopped());
+  }
+
+ private:
+  feasible_Heap heap_{};
+};
+
+// Lets the library call a Model. It holds the latest answer until the library has copied it.
+class Asker {
+ public:
+  explicit Asker(const Model &model) : model_(model) {
+    if (!model) throw std::invalid_argument("the model is empty");
+  }
+  ~Asker() { std::fesetround(rounding_); }
+
+  static feasible_Answer ask(void *context, feasible_RangeSlice ranges) noexcept {
+    Asker &self = *static_cast<Asker *>(context);
+
+    // The library rounds to the nearest, but a model's bounds may rely on its caller's direction.
+    std::fesetround(self.rounding_);
+    feasible_Answer answer{};
+    try {
+      self.bounds_ = self.model_({ranges.data, ranges.size});
+      answer.kind = feasible_Answer_bounds;
+      answer.bounds = {self.bounds_.data(), self.bounds_.size(), 0};
+      return answer;
+    } catch (const std::exception &error) {
+      self.failure_ = error.what();
+    } catch (...) {
+      self.failure_ = "the model threw something that isn't a std::exception";
+    }
+    answer.kind = feasible_Answer_failed;
+    answer.failed = {reinterpret_cast<std::uint8_t *>(self.failure_.data()), self.failure_.size(), 0};
+    return answer;
+  }
+
+ private:
+  const Model &model_;
+  const int rounding_ = std::fegetround();
+  std::vector<Range> bounds_;
+  std::string failure_;
+};
+
+inline feasible_Text lend(const std::string &text) { return {text.data(), text.size(), 0}; }
+inline std::string to_string(feasible_Text text) { return {text.data, text.data + text.size}; }
+
+inline std::int64_t checked_calls(std::int64_t max_calls) {
+  if (max_calls < 0) throw std::invalid_argument("max_calls is negative");
+  return max_calls;
+}
+
+}  // namespace detail
+
+inline Unknown Unknown::evenly(std::string name, double low, double high, std::int64_t cells) {
+  detail::Heap heap;
+  auto lines = heap.call<feasible_F64ListOrNone>(feasible_try_even_lines, low, high, cells);
+  if (!lines.is_some) {
+    throw std::invalid_argument("the unknown \"" + name +
+                                "\" needs a finite range, lowest first, and one or more cells");
+  }
+  return {std::move(name), {lines.value.data, lines.value.data + lines.value.size}};
+}
+
+// A grid that has been divided into consistent, excluded and undecided regions. It never changes,
+// so copies are cheap, and several threads may use one at once.
+class Paving {
+ public:
+  // Calls the model at most max_calls times, on this thread. What those calls don't reach is left
+  // undecided.
+  Paving(const std::vector<Unknown> &unknowns, const std::vector<Measurement> &evidence,
+         const Model &model, std::int64_t max_calls) {
+    std::vector<feasible_Unknown> lent_unknowns;
+    for (const Unknown &unknown : unknowns) {
+      feasible_F64List lines{const_cast<double *>(unknown.lines.data()), unknown.lines.size(), 0};
+      lent_unknowns.push_back({.name = detail::lend(unknown.name), .lines = lines});
+    }
+    std::vector<feasible_Measurement> lent_evidence;
+    for (const Measurement &measurement : evidence) {
+      lent_evidence.push_back({.name = detail::lend(measurement.name), .range = measurement.range});
+    }
+
+    detail::Asker asker(model);
+    auto made = heap_->call<feasible_PavingOrBadProblem>(
+        feasible_try_Paving_new, feasible_UnknownSlice{lent_unknowns.data(), lent_unknowns.size()},
+        feasible_MeasurementSlice{lent_evidence.data(), lent_evidence.size()},
+        detail::checked_calls(max_calls), detail::Asker::ask, &asker);
+    if (made.kind == feasible_PavingOrBadProblem_failed) {
+      auto message = heap_->call<feasible_Text>(feasible_try_BadProblem_message, &made.failed);
+      throw std::invalid_argument(detail::to_string(message));
+    }
+    handle_ = made.ok;
+  }
+
+  // Declaring these rules out moves, which would leave a handle whose memory it doesn't own.
+  Paving(const Paving &) = default;
+  Paving &operator=(const Paving &) = default;
+
+  // The limits hold every region that isn't excluded.
+  Limits limits() const {
+    detail::Heap heap;
+    return named(heap.call<feasible_LimitListOrNone>(feasible_try_Paving_limits, &handle_));
+  }
+
+  Tally tally() const { return feasible_Paving_tally(&handle_); }
+  std::int64_t model_calls() const { return feasible_Paving_model_calls(&handle_); }
+
+ private:
+  Limits named(const feasible_LimitListOrNone &found) const {
+    if (!found.is_some) return std::nullopt;
+    feasible_UnknownSlice unknowns = feasible_Paving_unknowns(&handle_);
+    std::vector<Limit> limits;
+    for (std::size_t axis = 0; axis < unknowns.size; axis++) {
+      const feasible_Limit &limit = found.value.data[axis];
+      limits.push_back({detail::to_string(unknowns.data[axis].name), limit.range,
+                        limit.reaches_grid_low, limit.reaches_grid_high});
+    }
+    return limits;
+  }
+
+  std::shared_ptr<detail::Heap> heap_ = std::make_shared<detail::Heap>();
+  feasible_Paving handle_{};
+};
+
+}  // namespace feasible
+
+#endif

@@ -1,0 +1,18 @@
+#!/bin/sh
+# Builds the library, and runs the C++ programs that call it. It runs in the package's folder.
+set -eu
+
+out=dist/test
+stet build --lib c feasible.stet -o $out
+cc -O2 -c $out/feasible_rt.c -o $out/feasible_rt.o
+cc -O2 -c $out/feasible_try.c -o $out/feasible_try.o
+ar rs $out/libfeasible.a $out/feasible_rt.o $out/feasible_try.o
+
+# Compiles a program, and runs it.
+run() {
+  program=$out/$(basename "$1" .cpp)
+  c++ -std=c++20 -O2 -Wall -Wextra -Werror -Iinclude -I$out "$@" $out/libfeasible.a -pthread -o "$program"
+  "$program"
+}
+
+run test/header_tests.cpp -frounding-math
