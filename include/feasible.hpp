@@ -65,6 +65,35 @@ struct Limit {
 // A Limit for each unknown, or nothing if no part of the grid fits the evidence.
 using Limits = std::optional<std::vector<Limit>>;
 
+// What's left of the limits when one measurement is withheld.
+struct Widening {
+  std::string withheld;
+  Limits limits;
+  Tally tally;
+};
+
+// All but the first two are kinds of undecided region.
+enum class Verdict {
+  consistent,    // The predicted bounds lie inside every measurement.
+  excluded,      // They miss a measurement entirely.
+  overlaps,      // They do neither, and the region is a single cell.
+  model_failed,  // The model threw.
+  bad_bounds,    // It gave the wrong number of bounds, or one with a NaN or swapped ends.
+  not_asked,     // The calls ran out before this region's turn.
+};
+
+// The cells { start, end } of one unknown, not including end.
+using Span = feasible_Span;
+
+struct Region {
+  std::vector<Span> cells;    // for each unknown
+  std::vector<Range> ranges;  // the values of those cells
+  Verdict verdict;
+  std::vector<Range> predicted;  // what the model returned for those ranges, if it did
+  std::string excluded_by;       // the first measurement that was missed, if any was
+  std::string failure;           // the message of what the model threw, if it did
+};
+
 namespace detail {
 
 // Owns all that one call of the library makes.
@@ -128,6 +157,18 @@ class Asker {
 inline feasible_Text lend(const std::string &text) { return {text.data(), text.size(), 0}; }
 inline std::string to_string(feasible_Text text) { return {text.data, text.data + text.size}; }
 
+inline Verdict to_verdict(feasible_Verdict verdict) {
+  if (verdict.kind == feasible_Verdict_consistent) return Verdict::consistent;
+  if (verdict.kind == feasible_Verdict_excluded) return Verdict::excluded;
+  switch (verdict.undecided) {
+    case feasible_Doubt_overlaps: return Verdict::overlaps;
+    case feasible_Doubt_model_failed: return Verdict::model_failed;
+    case feasible_Doubt_bad_bounds: return Verdict::bad_bounds;
+    case feasible_Doubt_not_asked: return Verdict::not_asked;
+  }
+  throw std::logic_error("the library has a verdict that this header lacks");
+}
+
 inline std::int64_t checked_calls(std::int64_t max_calls) {
   if (max_calls < 0) throw std::invalid_argument("max_calls is negative");
   return max_calls;
@@ -188,7 +229,71 @@ class Paving {
   Tally tally() const { return feasible_Paving_tally(&handle_); }
   std::int64_t model_calls() const { return feasible_Paving_model_calls(&handle_); }
 
+  std::size_t region_count() const { return feasible_Paving_regions(&handle_).size; }
+
+  Region region(std::size_t index) const {
+    if (index >= region_count()) throw std::invalid_argument("there's no region at that index");
+    const feasible_Region &found = feasible_Paving_regions(&handle_).data[index];
+    Region region{};
+    region.cells.assign(found.box.data, found.box.data + found.box.size);
+    for (std::size_t axis = 0; axis < found.box.size; axis++) {
+      const double *lines = feasible_Paving_unknowns(&handle_).data[axis].lines.data;
+      region.ranges.push_back({lines[region.cells[axis].start], lines[region.cells[axis].end]});
+    }
+
+    region.verdict = detail::to_verdict(found.verdict);
+    if (region.verdict == Verdict::excluded) region.excluded_by = name_at(found.verdict.excluded);
+    if (!found.answer.is_some) return region;
+
+    const feasible_Answer &answer = found.answer.value;
+    if (answer.kind == feasible_Answer_bounds) {
+      region.predicted.assign(answer.bounds.data, answer.bounds.data + answer.bounds.size);
+    } else {
+      region.failure.assign(answer.failed.data, answer.failed.data + answer.failed.size);
+    }
+    return region;
+  }
+
+  // Withholds each measurement in turn, with at most max_calls more calls for each. Pass the model
+  // that made this paving, since its earlier answers are used again.
+  std::vector<Widening> widenings(const Model &model, std::int64_t max_calls) const {
+    detail::Heap heap;
+    detail::Asker asker(model);
+    auto found = heap.call<feasible_WideningList>(feasible_try_Paving_widenings, &handle_,
+                                                  detail::checked_calls(max_calls),
+                                                  detail::Asker::ask, &asker);
+    std::vector<Widening> widenings;
+    for (std::size_t at = 0; at < found.size; at++) {
+      widenings.push_back({name_at(at), named(found.data[at].limits), found.data[at].tally});
+    }
+    return widenings;
+  }
+
+  // Returns the whole paving behind one of those widenings. The model still predicts the withheld
+  // measurement, in its usual place.
+  Paving without(std::string_view name, const Model &model, std::int64_t max_calls) const {
+    detail::Asker asker(model);
+    Paving rest;
+    rest.handle_ = rest.heap_->call<feasible_Paving>(
+        feasible_try_Paving_without, &handle_, position_of(name), detail::checked_calls(max_calls),
+        detail::Asker::ask, &asker);
+    return rest;
+  }
+
  private:
+  Paving() = default;
+
+  std::string name_at(std::size_t position) const {
+    return detail::to_string(feasible_Paving_evidence(&handle_).data[position].name);
+  }
+
+  std::int64_t position_of(std::string_view name) const {
+    for (std::size_t at = 0; at < feasible_Paving_evidence(&handle_).size; at++) {
+      if (name_at(at) == name) return static_cast<std::int64_t>(at);
+    }
+    throw std::invalid_argument("no measurement is named \"" + std::string(name) + "\"");
+  }
+
   Limits named(const feasible_LimitListOrNone &found) const {
     if (!found.is_some) return std::nullopt;
     feasible_UnknownSlice unknowns = feasible_Paving_unknowns(&handle_);

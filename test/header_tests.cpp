@@ -73,6 +73,59 @@ static void a_grid_too_large_for_memory_throws() {
   CHECK(thrown_by<std::bad_alloc>([] { Unknown::evenly("x", 0, 8, INT64_MAX); }) == "std::bad_alloc");
 }
 
+// Returns the one region that has the cell.
+static Region region_at(const Paving &paving, std::int64_t cell) {
+  std::vector<Region> found;
+  for (std::size_t index = 0; index < paving.region_count(); index++) {
+    Region region = paving.region(index);
+    if (region.cells[0].start <= cell && cell < region.cells[0].end) found.push_back(region);
+  }
+  CHECK(found.size() == 1);
+  return found[0];
+}
+
+static void regions_say_why_they_got_their_verdicts() {
+  Paving paving = pave_x({25, 45}, [](Ranges ranges) -> std::vector<Range> {
+    if (ranges[0].high == 8) throw std::domain_error("too fast");
+    if (ranges[0].high == 7) return {{NAN, 0}};
+    return {{10 * ranges[0].low, 10 * ranges[0].high}};
+  });
+  Region slow = region_at(paving, 1);
+  CHECK(slow.verdict == Verdict::excluded && slow.excluded_by == "ruler");
+  CHECK(is_range(slow.ranges.at(0), 0, 2) && is_range(slow.predicted.at(0), 0, 20));
+  CHECK(region_at(paving, 2).verdict == Verdict::overlaps);
+  CHECK(region_at(paving, 3).verdict == Verdict::consistent);
+  CHECK(region_at(paving, 6).verdict == Verdict::bad_bounds);
+  CHECK(region_at(paving, 7).verdict == Verdict::model_failed);
+  CHECK(region_at(paving, 7).failure == "too fast");
+  CHECK(pave_x({2, 3}, direct_model, 0).region(0).verdict == Verdict::not_asked);
+  CHECK(thrown_by<std::invalid_argument>([&] { paving.region(paving.region_count()); }) ==
+        "there's no region at that index");
+}
+
+static std::vector<Range> two_witness_model(Ranges ranges) { return {ranges[0], ranges[0]}; }
+
+static Paving pave_for_witnesses() {
+  return Paving({Unknown::evenly("x", 0, 16, 16)}, {{"ann", {2.5, 6.5}}, {"bo", {4.5, 10.5}}},
+                two_witness_model, 100);
+}
+
+static void widenings_name_what_was_withheld() {
+  std::vector<Widening> widenings = pave_for_witnesses().widenings(two_witness_model, 100);
+  CHECK(widenings.size() == 2);
+  CHECK(widenings[0].withheld == "ann" && is_range(widenings[0].limits.value()[0].range, 4, 11));
+  CHECK(widenings[1].withheld == "bo" && is_range(widenings[1].limits.value()[0].range, 2, 7));
+  CHECK(widenings[0].tally.overlaps == 2 && widenings[0].tally.not_asked == 0);
+}
+
+static void a_measurement_is_withheld_by_name() {
+  Paving rest = pave_for_witnesses().without("ann", two_witness_model, 100);
+  CHECK(is_range(rest.limits().value()[0].range, 4, 11));
+  CHECK(region_at(rest, 0).excluded_by == "bo");
+  CHECK(thrown_by<std::invalid_argument>([&] { rest.without("cy", two_witness_model, 9); }) ==
+        "no measurement is named \"cy\"");
+}
+
 static void a_model_may_call_the_library() {
   Paving outer = pave_x({2.5, 6.5}, [](Ranges ranges) {
     CHECK(is_range(pave_x({0.5, 1.5}).limits().value()[0].range, 0, 2));
@@ -89,12 +142,14 @@ static void a_copy_outlives_its_original() {
 }
 
 static void threads_may_share_a_paving() {
-  const Paving paving = pave_x({2.5, 6.5});
+  const Paving paving = pave_for_witnesses();
   std::vector<std::jthread> threads;
   for (int i = 0; i < 4; i++) {
     threads.emplace_back([&] {
       for (int round = 0; round < 200; round++) {
-        CHECK(is_range(paving.limits().value()[0].range, 2, 7));
+        Paving rest = paving.without("bo", two_witness_model, 100);
+        CHECK(is_range(paving.limits().value()[0].range, 4, 7));
+        CHECK(is_range(rest.limits().value()[0].range, 2, 7));
       }
     });
   }
@@ -107,6 +162,9 @@ int main() {
   the_model_runs_in_its_callers_rounding_direction();
   bad_arguments_are_refused();
   a_grid_too_large_for_memory_throws();
+  regions_say_why_they_got_their_verdicts();
+  widenings_name_what_was_withheld();
+  a_measurement_is_withheld_by_name();
   a_model_may_call_the_library();
   a_copy_outlives_its_original();
   threads_may_share_a_paving();
