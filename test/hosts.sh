@@ -16,3 +16,5 @@ run() {
 }
 
 run test/header_tests.cpp -frounding-math
+run test/accident_tests.cpp
+run examples/accident.cpp
