@@ -1,6 +1,8 @@
 // Finds the values of some unknowns that fit the evidence, by asking the caller's model for bounds
 // on what each region of a grid predicts.
 
+must not panic
+
 import ./src/evidence { Answer, Measurement }
 import ./src/grid { Unknown, are_ranges_of, is_grid_cell, is_ruled, whole_box }
 import ./src/problem { BadProblem, check_problem }

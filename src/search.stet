@@ -66,6 +66,7 @@ pub fn explore(
 
   var open = Deque.of(copy boxes), regions = List<Region>(), model_calls: Calls = 0
   while open.pop_front() is some(box) {
+    decreases (max_calls - model_calls, open.size)
     invariant every cell: List<Int> {
       regions_at(cell, regions) + boxes_at(cell, open.items()) == boxes_at(cell, boxes)
     }
