@@ -2,8 +2,7 @@
 
 import ./feasible { Paving }
 import ./src/evidence { is_usable }
-import ./src/grid { Span, Unknown, holds, is_grid_cell }
-import ./src/search { regions_at }
+import ./src/grid { Span, Unknown, holds }
 
 spec fn is_in_starting_ranges(point: [F64], unknowns: [Unknown]) -> Bool {
   point.size == unknowns.size and every axis in 0..point.size {
@@ -45,8 +44,8 @@ pub proof fn what_fits_is_never_left_out(paving: Paving, point: [F64], outcomes:
 
   unknowns = paving.unknowns()
   cell = range_list(0, point.size).map(axis => cell_at(point[axis], unknowns[axis].lines))
-  prove is_grid_cell(cell, unknowns)
-  prove regions_at(cell, paving.regions()) == 1
+
+  // The point's cell is in some region, whose bounds then meet every measurement, so it's kept.
   prove any region in paving.regions() { holds(region.box, cell) }
   prove every region in paving.regions() {
     if holds(region.box, cell) { is_in_box(point, region.box, unknowns) }

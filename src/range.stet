@@ -9,10 +9,6 @@ pub spec fn Range.has(self, value: F64) -> Bool { @low <= value <= @high }
 pub fn Range.is_valid(self) -> Bool {
   claim result == any value: F64 { value.is_finite() and @has(value) }
 
-  prove if @low <= @high and @low < F64.infinity() and @high > -F64.infinity() {
-    (@low.is_finite() and @has(@low)) or (@high.is_finite() and @has(@high)) or @has(0.0)
-  }
-
   @low <= @high and @low < F64.infinity() and @high > -F64.infinity()
 }
 

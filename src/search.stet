@@ -72,7 +72,6 @@ pub fn explore(
     }
 
     invariant every waiting in open.items() { is_on_grid(waiting, unknowns) }
-    invariant every region in regions { is_settled(region, unknowns, evidence) }
 
     var answer: Answer? = none
     if model_calls < max_calls {

@@ -74,11 +74,6 @@ fn limit_of(regions: [Region], axis: Size, unknown: Unknown) -> Limit {
   last = lines.size - 1
   var start: Int = last, end = 0
   for at, region in regions {
-    invariant 0 <= start <= last and 0 <= end <= last
-    invariant every seen in regions[..at] {
-      if is_kept(seen) { start <= seen.box[axis].start and seen.box[axis].end <= end }
-    }
-
     invariant start == last
       or any seen in regions[..at] { is_kept(seen) and seen.box[axis].start == start }
     invariant end == 0 or any seen in regions[..at] { is_kept(seen) and seen.box[axis].end == end }
