@@ -13,3 +13,13 @@
 5. The regions cover the starting grid exactly, without overlap.
 6. Withholding a piece of evidence never narrows the limits, and that piece then excludes nothing.
 7. The limits are no wider than the regions that weren't excluded.
+
+## Other rules
+- A region is split across the unknown that has the most cells in it, the first of them on a tie. The search goes breadth first, so a shortage of calls is spread over the whole grid.
+- Neighboring regions share a grid line, so the ranges that the model sees for them have that one value in common. Their cells never overlap.
+- Grid lines may be uneven, and two may be equal, which fixes an unknown at one value. They have to be finite and in order.
+- A measurement or a predicted bound may be infinite at either end, but has to hold some real number.
+- Names can't be blank, and can't repeat among the unknowns or among the measurements.
+- A region that misses several measurements names the first.
+- Withholding only explores again what that measurement alone excluded. Regions that the first search's calls didn't reach stay undecided.
+- The model runs on its caller's thread, in the rounding direction that the caller had set.

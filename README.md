@@ -1,3 +1,103 @@
 # feasible
 
-A library for C++ that finds the values of some unknowns, such as a car's speed, that fit the evidence. SPEC.md describes it.
+A library for C++ that finds the whole range of values, such as a car's speed, that fit the evidence.
+
+You give it a grid for each unknown, some named measurements, and a model. The model takes a range for each unknown, and returns bounds on what those ranges predict for each measurement. The library keeps splitting the grid, and ends with three kinds of region:
+
+- **Excluded:** the bounds miss a named measurement entirely.
+- **Consistent:** the bounds lie inside every measurement.
+- **Undecided:** any other. It's a single cell whose bounds do neither or where the model failed, or else the calls ran out before its turn.
+
+It reports outer limits for each unknown, which hold every region that isn't excluded, and how they widen when each measurement is withheld.
+
+## Build it
+You need Stet, a C compiler, and g++ or clang++ with C++20.
+
+```sh
+stet release feasible.stet --lib c -o out
+cc -O2 -c out/feasible_rt.c -o out/rt.o
+cc -O2 -c out/feasible_try.c -o out/try.o
+ar rs out/libfeasible.a out/rt.o out/try.o
+
+c++ -std=c++20 -O2 -Iinclude -Iout examples/accident.cpp out/libfeasible.a -pthread -o out/accident
+out/accident
+```
+
+That's an accident expert's program, whose physics and evidence are in examples/skid.hpp. It prints:
+
+```text
+                              speed, km/h          friction       reaction, s
+all the evidence           68.00  to 74.50     0.64  to  0.76     1.00  to  1.55
+without skid marks         64.75  to 74.50     0.64  to  0.76     0.89  to  1.96
+without pickup at rest     68.00  to 74.50     0.64  to  0.76     0.50* to  2.50*
+without toolbox at rest    68.00  to 77.25     0.64  to  0.76     0.96  to  1.55
+without drag sled          64.75  to 74.50     0.53  to  0.78     1.00  to  1.63
+* The grid ends here, so values beyond it may fit too.
+
+One exclusion: 30 to 55 km/h at friction 0.65 to 1 leaves 3.5 to 18.3 m of skid marks.
+```
+
+## Use it
+Compile this as you did accident.cpp. include/feasible.hpp describes every call.
+
+```cpp
+#include <cstdio>
+
+#include "feasible.hpp"
+
+using namespace feasible;
+
+// The skid is longest at the highest speed and the lowest friction. The bounds are widened a
+// little, so that rounding can't make them too narrow.
+std::vector<Range> predict(std::span<const Range> unknowns) {
+  Range speed = unknowns[0], friction = unknowns[1];
+  double shortest = speed.low * speed.low / (2 * 9.81 * friction.high);
+  double longest = speed.high * speed.high / (2 * 9.81 * friction.low);
+  return {{shortest * (1 - 1e-12), longest * (1 + 1e-12)}, friction};
+}
+
+void print(const std::string &title, const Limits &limits) {
+  if (!limits) {
+    std::printf("%s: nothing fits\n", title.c_str());
+    return;
+  }
+  const Limit &speed = limits->at(0);
+  std::printf("%s: %.17g to %.17g m/s%s\n", title.c_str(), speed.range.low, speed.range.high,
+              speed.reaches_grid_low || speed.reaches_grid_high ? ", or beyond the grid" : "");
+}
+
+int main() {
+  const int max_calls = 100'000;
+  Paving paving({Unknown::evenly("speed", 5, 45, 160), Unknown::evenly("friction", 0.3, 1.0, 140)},
+                {{"skid marks", {28, 31}}, {"drag sled", {0.65, 0.75}}}, predict, max_calls);
+
+  print("all the evidence", paving.limits());
+  for (const Widening &widening : paving.widenings(predict, max_calls)) {
+    print("without " + widening.withheld, widening.limits);
+  }
+}
+```
+
+- **The limits are only as true as the model's bounds,** and only speak of the grid that you give. A `Limit` says when it reaches an end of that grid. If you round one, round it outward.
+- **A model fails by throwing.** The region is split, and any cell where it still fails stays in the limits.
+- **`max_calls` bounds the time and the memory.** If it runs out, the limits still hold but may be wider than they need be, and `tally().not_asked` isn't 0. With the example's model, 4 million calls took 2 s, and left 2 million regions of about 250 bytes each.
+- **To show the reasons,** `paving.region(i)` has a region's ranges, its verdict, the model's bounds and the measurement that they missed. `paving.without("drag sled", predict, max_calls)` gives the regions with that measurement withheld.
+
+## What's proved
+These hold for any grid, any evidence and any model that returns.
+
+- Values on the grid that truly fit the evidence are inside the limits, as long as the bounds that the model gave around them are true.
+- A region is excluded only if the bounds that the model gave for that very region miss the measurement that its verdict points to, and consistent only if they lie inside all of them. It's undecided only if neither holds, and then it's a single cell unless the calls ran out.
+- The limits hold every region that isn't excluded, including each undecided one, and each end is the end of such a region. They're absent only if every region is excluded.
+- Each cell of the grid is in exactly one region, and no region has any other cell.
+- All of that holds with a measurement withheld. That measurement then excludes nothing, and the limits never narrow.
+- No search calls the model more than `max_calls` times. `widenings` makes one search for each measurement.
+- The library doesn't panic on arguments that it accepts, though it can run out of memory.
+
+## What's only tested
+- The C++ header, which carries values across, looks up names and a region's ranges, and turns the model's exceptions into failures.
+- That `widenings` lists each measurement's own result, in order. It's compared with a plain version that looks at every cell, as the verdicts and limits are.
+- The counts in a tally, which kind of undecided a region is, the flags for the grid's ends, the spacing of `Unknown::evenly`, and which problems are refused.
+- The example's physics, against algebra and simulated accidents. Nothing checks that your own model's bounds are true.
+
+test/hosts.sh builds and runs the C++ tests.
