@@ -11,7 +11,7 @@ You give it a grid for each unknown, some named measurements, and a model. The m
 It reports outer limits for each unknown, which hold every region that isn't excluded, and how they widen when each measurement is withheld.
 
 ## Build it
-You need Stet, a C compiler, and g++ or clang++ with C++20.
+You need Stet, a C compiler, and a C++20 compiler such as g++ 12.
 
 ```sh
 stet release feasible.stet --lib c -o out
@@ -34,7 +34,7 @@ without toolbox at rest    68.00  to 77.25     0.64  to  0.76     0.96  to  1.55
 without drag sled          64.75  to 74.50     0.53  to  0.78     1.00  to  1.63
 * The grid ends here, so values beyond it may fit too.
 
-One exclusion: 30 to 55 km/h at friction 0.65 to 1 leaves 3.5 to 18.3 m of skid marks.
+Excluded: 30 to 55 km/h at friction 0.65 to 1 leaves 3.5 to 18.3 m of skid marks.
 ```
 
 ## Use it
@@ -80,17 +80,17 @@ int main() {
 
 - **The limits are only as true as the model's bounds,** and only speak of the grid that you give. A `Limit` says when it reaches an end of that grid. If you round one, round it outward.
 - **A model fails by throwing.** The region is split, and any cell where it still fails stays in the limits.
-- **`max_calls` bounds the time and the memory.** If it runs out, the limits still hold but may be wider than they need be, and `tally().not_asked` isn't 0. With the example's model, 4 million calls took 2 s, and left 2 million regions of about 250 bytes each.
+- **`max_calls` bounds the time and the memory.** If it runs out, the limits still hold but may be wider than they need be, and `tally().not_asked` isn't 0. With the example's model, 4 million calls took 2 s, and left 2 million regions of about 220 bytes each. Withholding a measurement makes a second set of regions, which is often larger.
 - **To show the reasons,** `paving.region(i)` has a region's ranges, its verdict, the model's bounds and the measurement that they missed. `paving.without("drag sled", predict, max_calls)` gives the regions with that measurement withheld.
 
 ## What's proved
-These hold for any grid, any evidence and any model that returns.
+These hold for any grid, any evidence and any model that returns and doesn't change the call's arguments.
 
 - Values on the grid that truly fit the evidence are inside the limits, as long as the bounds that the model gave around them are true.
 - A region is excluded only if the bounds that the model gave for that very region miss the measurement that its verdict points to, and consistent only if they lie inside all of them. It's undecided only if neither holds, and then it's a single cell unless the calls ran out.
 - The limits hold every region that isn't excluded, including each undecided one, and each end is the end of such a region. They're absent only if every region is excluded.
 - Each cell of the grid is in exactly one region, and no region has any other cell.
-- All of that holds with a measurement withheld. That measurement then excludes nothing, and the limits never narrow.
+- All of that holds for the paving that `without` returns. The withheld measurement excludes nothing there, and neither `without` nor `widenings` ever narrows the limits.
 - No search calls the model more than `max_calls` times. `widenings` makes one search for each measurement.
 - The library doesn't panic on arguments that it accepts, though it can run out of memory.
 

@@ -46,7 +46,7 @@ int main() {
   for (std::size_t index = 0; index < paving.region_count(); index++) {
     Region region = paving.region(index);
     if (region.excluded_by != skid::evidence[0].name) continue;
-    std::printf("\nOne exclusion: %g to %g km/h at friction %g to %g leaves %.1f to %.1f m of %s.\n",
+    std::printf("\nExcluded: %g to %g km/h at friction %g to %g leaves %.1f to %.1f m of %s.\n",
                 region.ranges[0].low, region.ranges[0].high, region.ranges[1].low,
                 region.ranges[1].high, region.predicted[0].low, region.predicted[0].high,
                 region.excluded_by.c_str());

@@ -143,7 +143,8 @@ class Asker {
       self.failure_ = "the model threw something that isn't a std::exception";
     }
     answer.kind = feasible_Answer_failed;
-    answer.failed = {reinterpret_cast<std::uint8_t *>(self.failure_.data()), self.failure_.size(), 0};
+    auto *message = reinterpret_cast<std::uint8_t *>(self.failure_.data());
+    answer.failed = {message, self.failure_.size(), 0};
     return answer;
   }
 

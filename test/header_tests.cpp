@@ -70,7 +70,8 @@ static void bad_arguments_are_refused() {
 }
 
 static void a_grid_too_large_for_memory_throws() {
-  CHECK(thrown_by<std::bad_alloc>([] { Unknown::evenly("x", 0, 8, INT64_MAX); }) == "std::bad_alloc");
+  CHECK(thrown_by<std::bad_alloc>([] { Unknown::evenly("x", 0, 8, INT64_MAX); }) ==
+        "std::bad_alloc");
 }
 
 // Returns the one region that has the cell.
