@@ -27,14 +27,14 @@ That's an accident expert's program, whose physics and evidence are in examples/
 
 ```text
                               speed, km/h          friction       reaction, s
-all the evidence           68.00  to 74.50     0.64  to  0.76     1.00  to  1.55
+all the evidence           68.00  to 74.50     0.64  to  0.76     1.00  to  1.56
 without skid marks         64.75  to 74.50     0.64  to  0.76     0.89  to  1.96
 without pickup at rest     68.00  to 74.50     0.64  to  0.76     0.50* to  2.50*
-without toolbox at rest    68.00  to 77.25     0.64  to  0.76     0.96  to  1.55
+without toolbox at rest    68.00  to 77.25     0.64  to  0.76     0.95  to  1.56
 without drag sled          64.75  to 74.50     0.53  to  0.78     1.00  to  1.63
 * The grid ends here, so values beyond it may fit too.
 
-Excluded: 30 to 55 km/h at friction 0.65 to 1 leaves 3.5 to 18.3 m of skid marks.
+Excluded: 30 to 55 km/h at friction 0.65 to 1 leaves 3.5 to 18.4 m of skid marks.
 ```
 
 ## Use it
@@ -78,7 +78,7 @@ int main() {
 }
 ```
 
-- **The limits are only as true as the model's bounds,** and only speak of the grid that you give. A `Limit` says when it reaches an end of that grid. If you round one, round it outward.
+- **The limits are only as true as the model's bounds,** and only speak of the grid that you give. A `Limit` says when it reaches an end of that grid. If you round one, or a predicted bound, round it outward, as the example does with examples/rounding.hpp.
 - **A model fails by throwing.** The region is split, and any cell where it still fails stays in the limits.
 - **`max_calls` bounds the time and the memory.** If it runs out, the limits still hold but may be wider than they need be, and `tally().not_asked` isn't 0. With the example's model, 4 million calls took 2 s, and left 2 million regions of about 220 bytes each. Withholding a measurement makes a second set of regions, which is often larger.
 - **To show the reasons,** `paving.region(i)` has a region's ranges, its verdict, the model's bounds and the measurement that they missed. `paving.without("drag sled", predict, max_calls)` gives the regions with that measurement withheld.

@@ -1,8 +1,8 @@
 // Prints the speeds that fit the evidence in skid.hpp, and how much each piece of it matters.
-#include <cmath>
 #include <cstdio>
 
 #include "feasible.hpp"
+#include "rounding.hpp"
 #include "skid.hpp"
 
 using namespace feasible;
@@ -16,13 +16,23 @@ static void print_row(const std::string &title, const Limits &limits, const Tall
 
   // Rounding to the nearest could print a narrower range than the one that was found.
   for (const Limit &limit : *limits) {
-    std::printf("  %6.2f%c to %5.2f%c", std::floor(limit.range.low * 100) / 100,
-                limit.reaches_grid_low ? '*' : ' ', std::ceil(limit.range.high * 100) / 100,
+    std::printf("  %s%c to %s%c", rounded_down("%6.2f", limit.range.low).c_str(),
+                limit.reaches_grid_low ? '*' : ' ', rounded_up("%5.2f", limit.range.high).c_str(),
                 limit.reaches_grid_high ? '*' : ' ');
   }
   if (tally.model_failed + tally.bad_bounds > 0) std::printf("  (the model failed in places)");
   if (tally.not_asked > 0) std::printf("  (the calls ran out)");
   std::puts("");
+}
+
+// The sentence stays true if the region is rounded inward, and what it predicts is rounded outward.
+static void print_exclusion(const Region &region) {
+  Range speed = region.ranges[0], friction = region.ranges[1], marks = region.predicted[0];
+  std::printf("\nExcluded: %s to %s km/h at friction %s to %s leaves %s to %s m of %s.\n",
+              rounded_up("%g", speed.low).c_str(), rounded_down("%g", speed.high).c_str(),
+              rounded_up("%g", friction.low).c_str(), rounded_down("%g", friction.high).c_str(),
+              rounded_down("%.1f", marks.low).c_str(), rounded_up("%.1f", marks.high).c_str(),
+              region.excluded_by.c_str());
 }
 
 int main() {
@@ -46,10 +56,7 @@ int main() {
   for (std::size_t index = 0; index < paving.region_count(); index++) {
     Region region = paving.region(index);
     if (region.excluded_by != skid::evidence[0].name) continue;
-    std::printf("\nExcluded: %g to %g km/h at friction %g to %g leaves %.1f to %.1f m of %s.\n",
-                region.ranges[0].low, region.ranges[0].high, region.ranges[1].low,
-                region.ranges[1].high, region.predicted[0].low, region.predicted[0].high,
-                region.excluded_by.c_str());
+    print_exclusion(region);
     break;
   }
 }

@@ -2,6 +2,7 @@
 #include <algorithm>
 #include <random>
 
+#include "../examples/rounding.hpp"
 #include "../examples/skid.hpp"
 #include "check.hpp"
 
@@ -87,7 +88,21 @@ static void simulated_accidents_agree_with_the_regions(std::int64_t max_calls) {
   CHECK(fitting > 0 && limits[1].reaches_grid_low);
 }
 
+static void printed_numbers_err_on_the_side_that_was_asked_for() {
+  CHECK(rounded_down("%.1f", 18.3024) == "18.3" && rounded_up("%.1f", 18.3024) == "18.4");
+  CHECK(rounded_down("%.1f", 3.59) == "3.5" && rounded_up("%.1f", 3.59) == "3.6");
+  CHECK(rounded_down("%.1f", -3.51) == "-3.6" && rounded_up("%.1f", -3.59) == "-3.5");
+  CHECK(rounded_down("%.2f", 74.5) == "74.50" && rounded_up("%.2f", 74.5) == "74.50");
+  CHECK(rounded_down("%g", 0.6543219) == "0.654321" && rounded_up("%g", 0.6543211) == "0.654322");
+
+  // Each of these times 100 rounds to a whole number, though it lies just beside a hundredth.
+  CHECK(rounded_down("%.2f", std::nextafter(0.05, 0)) == "0.04");
+  CHECK(rounded_up("%.2f", std::nextafter(0.35, 1)) == "0.36");
+  CHECK(std::fegetround() == FE_TONEAREST);
+}
+
 int main() {
+  printed_numbers_err_on_the_side_that_was_asked_for();
   a_fine_grid_hugs_the_exact_speeds();
   simulated_accidents_agree_with_the_regions(2000);
   simulated_accidents_agree_with_the_regions(INT64_MAX);

@@ -17,4 +17,13 @@ run() {
 
 run test/header_tests.cpp -frounding-math
 run test/accident_tests.cpp
-run examples/accident.cpp
+
+# Prints the block of README.md that's marked with that language.
+readme_block() {
+  sed -n "/^\`\`\`$1\$/,/^\`\`\`\$/p" README.md | sed '1d;$d'
+}
+
+# The example prints just what README.md shows, apart from spaces at the ends of lines.
+run examples/accident.cpp >$out/accident.txt
+readme_block text >$out/readme.txt
+sed 's/ *$//' $out/accident.txt | diff $out/readme.txt -
