@@ -49,14 +49,25 @@ pub spec fn confirms(answer: Answer?, evidence: [Measurement]) -> Bool {
     and every at in 0..evidence.size { bounds[at].is_within(evidence[at].range) }
 }
 
-// Whether the answer supports the verdict, and allows no firmer one.
+// Whether that's the reason to give for an answer that decides nothing.
+pub spec fn is_doubt_about(doubt: Doubt, answer: Answer?, evidence: [Measurement]) -> Bool {
+  match doubt {
+    :overlaps => answer is some(:bounds(bounds)) and is_usable(bounds, evidence)
+    :model_failed => answer is some(:failed(_))
+    :bad_bounds => answer is some(:bounds(bounds)) and not is_usable(bounds, evidence)
+    :not_asked => answer is none
+  }
+}
+
+// Whether the answer supports the verdict, and allows no other.
 pub spec fn is_justified(verdict: Verdict, answer: Answer?, evidence: [Measurement]) -> Bool {
   is_spared = every at in 0..evidence.size { not rules_out(answer, evidence, at) }
   match verdict {
     :consistent => is_spared and confirms(answer, evidence)
     :excluded(at) => rules_out(answer, evidence, at)
+      and every earlier in 0..at { not rules_out(answer, evidence, earlier) }
     :undecided(doubt) =>
-      is_spared and not confirms(answer, evidence) and (doubt == :not_asked) == (answer is none)
+      is_spared and not confirms(answer, evidence) and is_doubt_about(doubt, answer, evidence)
   }
 }
 
