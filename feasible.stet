@@ -8,7 +8,7 @@ import ./src/grid { Unknown, are_ranges_of, is_grid_cell, is_ruled, whole_box }
 import ./src/problem { BadProblem, check_problem }
 import ./src/range { Range }
 import ./src/search { Calls, Region, ask, explore, is_kept, is_settled, regions_at }
-import ./src/summary { Limit, Tally, are_limits_of, encloses, limits_of, tally_of }
+import ./src/summary { Limit, Tally, are_limits_of, encloses, is_tally_of, limits_of, tally_of }
 import ./src/withholding { is_withheld_from, keeps_box, reopen, stays, withhold }
 
 // A grid that has been divided into consistent, excluded and undecided regions.
@@ -66,7 +66,11 @@ export fn Paving.regions(self) -> [Region] { @regions }
 // How often the model was called to make this paving.
 export fn Paving.model_calls(self) -> Calls { @model_calls }
 
-export fn Paving.tally(self) -> Tally { tally_of(@regions) }
+export fn Paving.tally(self) -> Tally {
+  claim is_tally_of(result, @regions)
+
+  tally_of(@regions)
+}
 
 // Returns the outer limits of each unknown, in order, or none if every region is excluded.
 export fn Paving.limits(self) -> List<Limit>? {

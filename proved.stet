@@ -56,6 +56,17 @@ pub proof fn what_fits_is_never_left_out(paving: Paving, point: [F64], outcomes:
   }
 }
 
+// A tally shows trouble just when there is some: a region that the model wasn't asked about, or
+// where it failed or gave broken bounds.
+pub proof fn a_tally_hides_no_trouble(paving: Paving) {
+  claim (paving.tally().not_asked > 0) == any region in paving.regions() { region.answer is none }
+  claim (paving.tally().model_failed > 0)
+    == any region in paving.regions() { region.answer is some(:failed(_)) }
+  claim (paving.tally().bad_bounds > 0) == any region in paving.regions() {
+    region.answer is some(:bounds(bounds)) and not is_usable(bounds, paving.evidence())
+  }
+}
+
 // Returns a cell that has the value.
 spec fn cell_at(value: F64, lines: [F64]) -> Int {
   claim if lines.size >= 2

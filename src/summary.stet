@@ -41,6 +41,15 @@ pub spec fn are_limits_of(limits: [Limit], regions: [Region], unknowns: [Unknown
   }
 }
 
+pub spec fn is_tally_of(tally: Tally, regions: [Region]) -> Bool {
+  tally.consistent == regions.count(region => region.verdict is :consistent)
+    and tally.overlaps == regions.count(region => region.verdict is :undecided(:overlaps))
+    and tally.model_failed == regions.count(region => region.verdict is :undecided(:model_failed))
+    and tally.bad_bounds == regions.count(region => region.verdict is :undecided(:bad_bounds))
+    and tally.not_asked == regions.count(region => region.verdict is :undecided(:not_asked))
+    and tally.excluded == regions.count(region => region.verdict is :excluded(_))
+}
+
 // Whether the outer limits take in the inner ones. Any limits take in none.
 pub spec fn encloses(outer: List<Limit>?, inner: List<Limit>?) -> Bool {
   narrow = inner else return true
@@ -91,8 +100,12 @@ fn limit_of(regions: [Region], axis: Size, unknown: Unknown) -> Limit {
 }
 
 pub fn tally_of(regions: [Region]) -> Tally {
+  claim is_tally_of(result, regions)
+
   var tally = Tally {}
-  for region in regions {
+  for at, region in regions {
+    invariant is_tally_of(tally, regions[..at])
+
     match region.verdict {
       :consistent => tally.consistent += 1
       :undecided(:overlaps) => tally.overlaps += 1
