@@ -69,6 +69,25 @@ test "limits say when it's the grid that set them" {
   ]
 }
 
+test "an unknown that's fixed at one value reaches both ends of its grid" {
+  paving = pave_directly([Unknown { name: "x", lines: [3.0, 3.0, 3.0] }], [measured("x", 2.0, 3.0)])
+  expect paving.limits() == [
+    Limit { range: Range { low: 3.0, high: 3.0 }, reaches_grid_low: true, reaches_grid_high: true },
+  ]
+}
+
+test "a limit doesn't reach the grid's end if the cell there is excluded, even one of no width" {
+  unknown = Unknown { name: "x", lines: [0.0, 0.0, 1.0, 1.0] }
+  paving = pave_directly([unknown], [measured("x", 0.25, 0.75)])
+  expect paving.limits() == [
+    Limit {
+      range: Range { low: 0.0, high: 1.0 },
+      reaches_grid_low: false,
+      reaches_grid_high: false,
+    },
+  ]
+}
+
 test "cells where the model fails count toward the limits" {
   paving = Paving.new([unit_grid("x", 8)], [measured("x", 2.5, 3.5)], 100, ranges => {
     if ranges[0].high == 8.0 { return :failed([]) }

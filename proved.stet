@@ -2,7 +2,8 @@
 
 import ./feasible { Paving }
 import ./src/evidence { is_usable }
-import ./src/grid { Span, Unknown, holds }
+import ./src/grid { Span, Unknown, holds, is_grid_cell }
+import ./src/search { is_kept }
 
 spec fn is_in_starting_ranges(point: [F64], unknowns: [Unknown]) -> Bool {
   point.size == unknowns.size and every axis in 0..point.size {
@@ -42,13 +43,43 @@ pub proof fn what_fits_is_never_left_out(paving: Paving, point: [F64], outcomes:
     and limits.size == point.size
     and every axis in 0..point.size { limits[axis].range.has(point[axis]) }
 
-  unknowns = paving.unknowns()
-  cell = range_list(0, point.size).map(axis => cell_at(point[axis], unknowns[axis].lines))
+  // Where a flag isn't set, it was the evidence that set the limit: nothing at that end fits.
+  claim paving.limits() is some(limits) and every axis in 0..point.size {
+    lines = paving.unknowns()[axis].lines
+    (if point[axis] == lines[0] { limits[axis].reaches_grid_low })
+      and (if point[axis] == lines[lines.size - 1] { limits[axis].reaches_grid_high })
+  }
 
-  // The point's cell is in some region, whose bounds then meet every measurement, so it's kept.
+  // A point on a grid line is in the cells on both sides, and equal lines put it in even more.
+  unknowns = paving.unknowns()
+  last = range_list(0, point.size).map(axis => cell_at(point[axis], unknowns[axis].lines))
+  first = range_list(0, point.size).map(axis => {
+    if point[axis] == unknowns[axis].lines[0] { 0 } else { last[axis] }
+  })
+
+  a_cell_that_fits_is_kept(paving, point, outcomes, first)
+  a_cell_that_fits_is_kept(paving, point, outcomes, last)
+}
+
+proof fn a_cell_that_fits_is_kept(paving: Paving, point: [F64], outcomes: [F64], cell: List<Int>) {
+  require is_grid_cell(cell, paving.unknowns()), point.size == cell.size
+  require every axis in 0..point.size {
+    lines = paving.unknowns()[axis].lines
+    lines[cell[axis]] <= point[axis] <= lines[cell[axis] + 1]
+  }
+
+  require outcomes.size == paving.evidence().size
+  require every at in 0..outcomes.size { paving.evidence()[at].range.has(outcomes[at]) }
+  require is_model_true_at(point, outcomes, paving)
+
+  claim any region in paving.regions() {
+    is_kept(region) and holds(region.box, cell) and is_in_box(point, region.box, paving.unknowns())
+  }
+
+  // The cell is in some region, whose bounds then meet every measurement, so it's kept.
   prove any region in paving.regions() { holds(region.box, cell) }
   prove every region in paving.regions() {
-    if holds(region.box, cell) { is_in_box(point, region.box, unknowns) }
+    if holds(region.box, cell) { is_in_box(point, region.box, paving.unknowns()) }
   }
 
   prove every region in paving.regions() {
@@ -67,13 +98,15 @@ pub proof fn a_tally_hides_no_trouble(paving: Paving) {
   }
 }
 
-// Returns a cell that has the value.
+// Returns the last cell that has the value.
 spec fn cell_at(value: F64, lines: [F64]) -> Int {
   claim if lines.size >= 2
       and lines[0] <= value <= lines[lines.size - 1]
       and every line in lines { line.is_finite() } {
     0 <= result < lines.size - 1 and lines[result] <= value <= lines[result + 1]
   }
+
+  claim if lines.size >= 2 and lines[lines.size - 2] <= value { result == lines.size - 2 }
 
   if lines.size <= 2 { return 0 }
   if lines[lines.size - 2] <= value {

@@ -35,9 +35,18 @@ pub spec fn is_outer_range(range: Range, regions: [Region], axis: Int, lines: [F
     })
 }
 
+// Whether each flag says just that a region that isn't excluded has the cell at that end of the
+// grid.
+pub spec fn are_flags_of(limit: Limit, regions: [Region], axis: Int, lines: [F64]) -> Bool {
+  has_first = any region in regions { is_kept(region) and region.box[axis].start == 0 }
+  has_last = any region in regions { is_kept(region) and region.box[axis].end == lines.size - 1 }
+  limit.reaches_grid_low == has_first and limit.reaches_grid_high == has_last
+}
+
 pub spec fn are_limits_of(limits: [Limit], regions: [Region], unknowns: [Unknown]) -> Bool {
   limits.size == unknowns.size and every axis in 0..unknowns.size {
     is_outer_range(limits[axis].range, regions, axis, unknowns[axis].lines)
+      and are_flags_of(limits[axis], regions, axis, unknowns[axis].lines)
   }
 }
 
@@ -78,6 +87,7 @@ fn limit_of(regions: [Region], axis: Size, unknown: Unknown) -> Limit {
   }
 
   claim is_outer_range(result.range, regions, axis, unknown.lines)
+  claim are_flags_of(result, regions, axis, unknown.lines)
 
   lines = unknown.lines
   last = lines.size - 1
