@@ -141,6 +141,22 @@ export fn Paving.widenings(self, max_calls: Calls, model: fn([Range]) -> Answer)
   claim result.size == @evidence.size
   claim every widening in result { encloses(widening.limits, @limits()) }
 
+  // There's one search for each measurement, with the caller's allowance, and no other call.
+  claim Paving.without.calls.size == @evidence.size
+  claim before Paving.without(_, _, allowance, _) { allowance == max_calls }
+  claim never uses ask except [Paving.without]
+  claim if succeeds { ask.calls.size <= @evidence.size * max_calls }
+
+  // Each row has the limits and the tally of this paving without that row's own measurement.
+  claim every at, widening in result {
+    any Paving.without(first, withheld, _, _) returned rest {
+      identical(first, self)
+        and withheld == at
+        and identical(widening.limits, rest.limits())
+        and widening.tally == rest.tally()
+    }
+  }
+
   List.filled_by(@evidence.size, withheld => {
     paving = @without(withheld, max_calls, model)
     Widening { limits: paving.limits(), tally: paving.tally() }

@@ -141,6 +141,29 @@ test "with no calls to spend, a reopened region counts in full" {
   expect widened_ends(pave_for_witnesses((2.5, 6.5), (4.5, 10.5)), 0)[0] == [(4.0, 16.0)]
 }
 
+test "a widening's tally shows that its own calls ran out" {
+  paving = pave_for_witnesses((2.5, 6.5), (4.5, 10.5))
+  expect paving.tally() == Tally { consistent: 1, overlaps: 2, excluded: 3 }
+  expect paving.widenings(1, two_witness_model).map(widening => widening.tally) == [
+    Tally { consistent: 3, overlaps: 1, not_asked: 3, excluded: 1 },
+    Tally { consistent: 2, overlaps: 1, not_asked: 1, excluded: 3 },
+  ]
+}
+
+fn patchy_model(ranges: [Range]) -> Answer {
+  if ranges[0].low >= 12.0 { :failed([]) } else { two_witness_model(ranges) }
+}
+
+test "a widening's tally shows that the model failed where only that search went" {
+  evidence = [measured("ann", 2.5, 6.5), measured("bo", -1.0, 10.5)]
+  paving = Paving.new([unit_grid("x", 16)], evidence, 100, patchy_model)
+  expect paving.tally().model_failed == 0
+
+  widenings = paving.widenings(100, patchy_model)
+  expect widenings.map(widening => Int(widening.tally.model_failed)) == [4, 0]
+  expect widenings.map(widening => ends_of(widening.limits)) == [[(0.0, 16.0)], [(2.0, 7.0)]]
+}
+
 test "more calls while withholding don't narrow limits that a few calls left wide" {
   paving = pave_for_witnesses((2.5, 3.5), (2.5, 3.5), max_calls: 3)
   expect ends_of(paving.limits()) == [(0.0, 8.0)]
