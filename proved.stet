@@ -1,9 +1,12 @@
 // What an expert relies on, stated in real values and not in cells or verdicts.
 
-import ./feasible { Paving }
-import ./src/evidence { is_usable }
-import ./src/grid { Span, Unknown, holds, is_grid_cell }
-import ./src/search { is_kept }
+import ./feasible { Paving, Widening }
+import ./src/evidence { Answer, Measurement, is_usable }
+import ./src/grid { Span, Unknown, are_ranges_of, holds, is_grid_cell }
+import ./src/range { Range }
+import ./src/search { Calls, ask, is_kept }
+import ./src/summary { Limit }
+import ./src/withholding { is_withheld_from }
 
 spec fn is_in_starting_ranges(point: [F64], unknowns: [Unknown]) -> Bool {
   point.size == unknowns.size and every axis in 0..point.size {
@@ -31,24 +34,51 @@ spec fn is_model_true_at(point: [F64], outcomes: [F64], paving: Paving) -> Bool 
   }
 }
 
-// Take any values of the unknowns whose true outcomes fit every measurement. They're inside the
-// limits, however little the model says and wherever it fails, so long as it doesn't lie.
-pub proof fn what_fits_is_never_left_out(paving: Paving, point: [F64], outcomes: [F64]) {
-  require is_in_starting_ranges(point, paving.unknowns())
-  require outcomes.size == paving.evidence().size
-  require every at in 0..outcomes.size { paving.evidence()[at].range.has(outcomes[at]) }
-  require is_model_true_at(point, outcomes, paving)
+spec fn all_have(ranges: [Range], values: [F64]) -> Bool {
+  ranges.size == values.size and every at in 0..values.size { ranges[at].has(values[at]) }
+}
 
-  claim paving.limits() is some(limits)
-    and limits.size == point.size
-    and every axis in 0..point.size { limits[axis].range.has(point[axis]) }
+// The same, of every call of the model so far. It may fail, or give broken bounds, as it likes.
+spec fn has_model_been_true_at(point: [F64], outcomes: [F64]) -> Bool {
+  every ask(ranges, _) returned answer {
+    if all_have(ranges, point)
+        and answer is :bounds(bounds)
+        and bounds.size == outcomes.size
+        and every bound in bounds { bound.is_valid() } {
+      all_have(bounds, outcomes)
+    }
+  }
+}
 
-  // Where a flag isn't set, it was the evidence that set the limit: nothing at that end fits.
-  claim paving.limits() is some(limits) and every axis in 0..point.size {
-    lines = paving.unknowns()[axis].lines
-    (if point[axis] == lines[0] { limits[axis].reaches_grid_low })
+spec fn fits(outcomes: [F64], evidence: [Measurement]) -> Bool {
+  outcomes.size == evidence.size
+    and every at in 0..outcomes.size { evidence[at].range.has(outcomes[at]) }
+}
+
+spec fn fits_all_but(withheld: Int, outcomes: [F64], evidence: [Measurement]) -> Bool {
+  outcomes.size == evidence.size and every at in 0..outcomes.size {
+    if at == withheld { not outcomes[at].is_nan() } else { evidence[at].range.has(outcomes[at]) }
+  }
+}
+
+// Whether the point is inside the limits, and they flag each end of the grid that it lies on.
+spec fn takes_in(found: List<Limit>?, point: [F64], unknowns: [Unknown]) -> Bool {
+  found is some(limits) and limits.size == point.size and every axis in 0..point.size {
+    lines = unknowns[axis].lines
+    limits[axis].range.has(point[axis])
+      and (if point[axis] == lines[0] { limits[axis].reaches_grid_low })
       and (if point[axis] == lines[lines.size - 1] { limits[axis].reaches_grid_high })
   }
+}
+
+// Take any values of the unknowns whose true outcomes fit every measurement. They're inside the
+// limits, however little the model says and wherever it fails, so long as it doesn't lie. And where
+// a flag isn't set, it was the evidence that set the limit: nothing at that end of the grid fits.
+pub proof fn what_fits_is_never_left_out(paving: Paving, point: [F64], outcomes: [F64]) {
+  require is_in_starting_ranges(point, paving.unknowns())
+  require fits(outcomes, paving.evidence()), is_model_true_at(point, outcomes, paving)
+
+  claim takes_in(paving.limits(), point, paving.unknowns())
 
   // A point on a grid line is in the cells on both sides, and equal lines put it in even more.
   unknowns = paving.unknowns()
@@ -61,6 +91,88 @@ pub proof fn what_fits_is_never_left_out(paving: Paving, point: [F64], outcomes:
   a_cell_that_fits_is_kept(paving, point, outcomes, last)
 }
 
+// The same holds for the whole table that a court sees, from the caller's own problem and with any
+// allowances. Each widening takes in whatever fits the measurements other than its own.
+pub fn the_table_leaves_out_nothing_that_fits(
+  unknowns: [Unknown],
+  evidence: [Measurement],
+  first_calls: Calls,
+  more_calls: Calls,
+  model: fn([Range]) -> Answer,
+  point: [F64],
+  outcomes: [F64],
+) -> (List<Limit>?, List<Widening>) {
+  proved require is_in_starting_ranges(point, unknowns), outcomes.size == evidence.size
+  claim if succeeds and has_model_been_true_at(point, outcomes) and fits(outcomes, evidence) {
+    takes_in(result.0, point, unknowns)
+  }
+
+  claim if succeeds and has_model_been_true_at(point, outcomes) {
+    result.1.size == evidence.size and every withheld, widening in result.1 {
+      if fits_all_but(withheld, outcomes, evidence) { takes_in(widening.limits, point, unknowns) }
+    }
+  }
+
+  paving = Paving.new(unknowns, evidence, first_calls, model)
+  prove if has_model_been_true_at(point, outcomes) { is_model_true_at(point, outcomes, paving) }
+
+  widenings = paving.widenings(more_calls, model)
+  prove every Paving.without(_, withheld, _, _) returned rest {
+    identical(rest.unknowns(), unknowns) and is_withheld_from(rest.evidence(), evidence, withheld)
+  }
+
+  // Each answer behind a widening came from one search or the other, so it's true as well.
+  prove every Paving.without(_, _, _, _) returned rest {
+    every region in rest.regions() {
+      (any before in paving.regions() {
+        before.box == region.box and identical(before.answer, region.answer)
+      })
+        or if region.answer is some(answer) {
+          any ask(ranges, _) returned given {
+            are_ranges_of(ranges, region.box, unknowns) and identical(answer, given)
+          }
+        }
+    }
+  }
+
+  prove every Paving.without(_, _, _, _) returned rest {
+    if has_model_been_true_at(point, outcomes) { is_model_true_at(point, outcomes, rest) }
+  }
+
+  prove every other: Paving {
+    if is_in_starting_ranges(point, other.unknowns())
+        and fits(outcomes, other.evidence())
+        and is_model_true_at(point, outcomes, other) {
+      takes_in(other.limits(), point, other.unknowns())
+    }
+  } by {
+    what_fits_is_never_left_out(other, point, outcomes)
+  }
+
+  prove every Paving.without(_, withheld, _, _) returned rest {
+    if fits_all_but(withheld, outcomes, evidence) { fits(outcomes, rest.evidence()) }
+  }
+
+  prove every Paving.without(_, withheld, _, _) returned rest {
+    if has_model_been_true_at(point, outcomes) and fits_all_but(withheld, outcomes, evidence) {
+      takes_in(rest.limits(), point, unknowns)
+    }
+  }
+
+  (paving.limits(), widenings)
+}
+
+// A tally shows trouble just when there is some: a region that the model wasn't asked about, or
+// where it failed or gave broken bounds.
+pub proof fn a_tally_hides_no_trouble(paving: Paving) {
+  claim (paving.tally().not_asked > 0) == any region in paving.regions() { region.answer is none }
+  claim (paving.tally().model_failed > 0)
+    == any region in paving.regions() { region.answer is some(:failed(_)) }
+  claim (paving.tally().bad_bounds > 0) == any region in paving.regions() {
+    region.answer is some(:bounds(bounds)) and not is_usable(bounds, paving.evidence())
+  }
+}
+
 proof fn a_cell_that_fits_is_kept(paving: Paving, point: [F64], outcomes: [F64], cell: List<Int>) {
   require is_grid_cell(cell, paving.unknowns()), point.size == cell.size
   require every axis in 0..point.size {
@@ -68,9 +180,7 @@ proof fn a_cell_that_fits_is_kept(paving: Paving, point: [F64], outcomes: [F64],
     lines[cell[axis]] <= point[axis] <= lines[cell[axis] + 1]
   }
 
-  require outcomes.size == paving.evidence().size
-  require every at in 0..outcomes.size { paving.evidence()[at].range.has(outcomes[at]) }
-  require is_model_true_at(point, outcomes, paving)
+  require fits(outcomes, paving.evidence()), is_model_true_at(point, outcomes, paving)
 
   claim any region in paving.regions() {
     is_kept(region) and holds(region.box, cell) and is_in_box(point, region.box, paving.unknowns())
@@ -84,17 +194,6 @@ proof fn a_cell_that_fits_is_kept(paving: Paving, point: [F64], outcomes: [F64],
 
   prove every region in paving.regions() {
     if holds(region.box, cell) { region.verdict is not :excluded(_) }
-  }
-}
-
-// A tally shows trouble just when there is some: a region that the model wasn't asked about, or
-// where it failed or gave broken bounds.
-pub proof fn a_tally_hides_no_trouble(paving: Paving) {
-  claim (paving.tally().not_asked > 0) == any region in paving.regions() { region.answer is none }
-  claim (paving.tally().model_failed > 0)
-    == any region in paving.regions() { region.answer is some(:failed(_)) }
-  claim (paving.tally().bad_bounds > 0) == any region in paving.regions() {
-    region.answer is some(:bounds(bounds)) and not is_usable(bounds, paving.evidence())
   }
 }
 
