@@ -5,7 +5,7 @@ must not panic
 
 import ./src/evidence { Answer, Measurement }
 import ./src/grid { Unknown, are_ranges_of, is_grid_cell, is_ruled, whole_box }
-import ./src/problem { BadProblem, check_problem }
+import ./src/problem { BadProblem, check_problem, is_good_problem }
 import ./src/range { Range }
 import ./src/search { Calls, Region, ask, explore, is_kept, is_settled, regions_at }
 import ./src/summary { Limit, Tally, are_limits_of, encloses, is_tally_of, limits_of, tally_of }
@@ -33,6 +33,7 @@ export fn Paving.new(
   max_calls: Calls,
   model: fn([Range]) -> Answer,
 ) -> Paving fails BadProblem {
+  claim succeeds == is_good_problem(unknowns, evidence)
   claim if succeeds {
     identical(result.unknowns, unknowns) and identical(result.evidence, evidence)
   }

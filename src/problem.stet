@@ -19,14 +19,22 @@ BadProblem is Shown {
 
 export fn BadProblem.message(self) -> Text { "{self}" }
 
-pub fn check_problem(unknowns: [Unknown], evidence: [Measurement]) fails BadProblem {
-  claim if succeeds {
-    every unknown in unknowns { is_ruled(unknown) }
+// Whether no name is blank, and no two are the same.
+pub spec fn are_good_names(names: [Text]) -> Bool {
+  every at in 0..names.size {
+    not names[at].is_blank() and every earlier in 0..at { names[earlier] != names[at] }
   }
+}
 
-  claim if succeeds {
-    every measurement in evidence { measurement.range.is_valid() }
-  }
+pub spec fn is_good_problem(unknowns: [Unknown], evidence: [Measurement]) -> Bool {
+  are_good_names(unknowns.map(unknown => unknown.name))
+    and are_good_names(evidence.map(measurement => measurement.name))
+    and (every unknown in unknowns { is_ruled(unknown) })
+    and every measurement in evidence { measurement.range.is_valid() }
+}
+
+pub fn check_problem(unknowns: [Unknown], evidence: [Measurement]) fails BadProblem {
+  claim succeeds == is_good_problem(unknowns, evidence)
 
   // An unknown that was measured directly may share its name with that measurement.
   check_names(unknowns.map(unknown => unknown.name))
@@ -43,8 +51,13 @@ pub fn check_problem(unknowns: [Unknown], evidence: [Measurement]) fails BadProb
 }
 
 fn check_names(names: [Text]) fails BadProblem {
+  claim succeeds == are_good_names(names)
+
   var seen = Set<Text>()
-  for name in names {
+  for at, name in names {
+    invariant are_good_names(names[..at])
+    invariant every other: Text { seen.has(other) == names[..at].has(other) }
+
     if name.is_blank() { fail :blank_name }
     if seen.has(name) { fail :repeated_name(name) }
     seen.add(name)
