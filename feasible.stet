@@ -39,7 +39,7 @@ export fn Paving.new(
   }
 
   claim ask.calls.size <= max_calls
-  claim if succeeds { ask.calls.size == result.model_calls }
+  claim if succeeds { ask.calls.size == result.model_calls() }
 
   // A region's answer is one that the model gave for that region's own ranges, and it only lacks
   // one if the calls ran out.
@@ -95,7 +95,7 @@ export fn Paving.without(
   require withheld < @evidence.size, "there's no measurement at that position"
   claim identical(result.unknowns, @unknowns)
   claim is_withheld_from(result.evidence, @evidence, withheld)
-  claim ask.calls.size == result.model_calls and result.model_calls <= max_calls
+  claim ask.calls.size == result.model_calls() and result.model_calls() <= max_calls
   claim every region in result.regions { region.verdict != :excluded(withheld) }
 
   // No region that counted toward the limits is lost, so they never narrow.

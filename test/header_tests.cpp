@@ -1,6 +1,7 @@
 // Tests what crosses between C++ and the library.
 #include <cmath>
 #include <thread>
+#include <utility>
 
 #include "check.hpp"
 
@@ -119,6 +120,46 @@ static void widenings_name_what_was_withheld() {
   CHECK(widenings[0].tally.overlaps == 2 && widenings[0].tally.not_asked == 0);
 }
 
+static void each_search_gets_the_allowance_that_was_given() {
+  int calls = 0;
+  Model counting_model = [&](Ranges ranges) {
+    calls++;
+    return two_witness_model(ranges);
+  };
+  Paving cut_short({Unknown::evenly("x", 0, 16, 16)}, {{"ann", {2.5, 6.5}}, {"bo", {4.5, 10.5}}},
+                   counting_model, 3);
+  CHECK(std::exchange(calls, 0) == 3 && cut_short.model_calls() == 3);
+
+  Paving paving = pave_for_witnesses();
+  CHECK(paving.without("ann", counting_model, 3).model_calls() == 3);
+  CHECK(std::exchange(calls, 0) == 3);
+
+  std::vector<Widening> widenings = paving.widenings(counting_model, 1);
+  CHECK(calls == 2 && paving.tally().not_asked == 0);
+  CHECK(widenings[0].tally.not_asked == 3 && widenings[1].tally.not_asked == 1);
+
+  using Invalid = std::invalid_argument;
+  CHECK(thrown_by<Invalid>([&] { paving.widenings(counting_model, -1); }) ==
+        "max_calls is negative");
+  CHECK(thrown_by<Invalid>([&] { paving.without("bo", counting_model, -1); }) ==
+        "max_calls is negative");
+}
+
+static void a_widening_shows_a_failure_that_only_its_own_search_met() {
+  Model patchy_model = [](Ranges ranges) {
+    if (ranges[0].low >= 12) throw std::domain_error("too fast");
+    return two_witness_model(ranges);
+  };
+  Paving paving({Unknown::evenly("x", 0, 16, 16)}, {{"ann", {2.5, 6.5}}, {"bo", {4.5, 10.5}}},
+                patchy_model, 100);
+  std::vector<Widening> widenings = paving.widenings(patchy_model, 100);
+  CHECK(paving.tally().model_failed == 0);
+  CHECK(widenings[0].tally.model_failed == 4 && widenings[1].tally.model_failed == 0);
+
+  Limit limit = widenings[0].limits.value()[0];
+  CHECK(is_range(limit.range, 4, 16) && !limit.reaches_grid_low && limit.reaches_grid_high);
+}
+
 static void a_measurement_is_withheld_by_name() {
   Paving rest = pave_for_witnesses().without("ann", two_witness_model, 100);
   CHECK(is_range(rest.limits().value()[0].range, 4, 11));
@@ -165,6 +206,8 @@ int main() {
   a_grid_too_large_for_memory_throws();
   regions_say_why_they_got_their_verdicts();
   widenings_name_what_was_withheld();
+  each_search_gets_the_allowance_that_was_given();
+  a_widening_shows_a_failure_that_only_its_own_search_met();
   a_measurement_is_withheld_by_name();
   a_model_may_call_the_library();
   a_copy_outlives_its_original();

@@ -1,6 +1,6 @@
 // Compares the library with a plain version that looks at every cell, and never splits anything.
 
-import ../feasible { Paving }
+import ../feasible { Paving, Widening }
 import ../src/evidence { Answer, Measurement }
 import ../src/grid { Unknown }
 import ../src/range { Range }
@@ -9,6 +9,7 @@ import ../src/summary { Limit }
 type Cells = Int where 1 <= it <= 9
 type Reading = Int where -9 <= it <= 20
 type Spread = Int where 0 <= it <= 20
+type Allowance = Int where 0 <= it <= 200
 
 // A grid of whole numbers, x by y. The measurements are of x + y, x - y and x * y.
 data Case {
@@ -132,4 +133,63 @@ test "with few calls, a cell has the plain verdict or is undecided" (case: Case,
       expect kinds == [case.plain_kind(x, y, none)] or kinds == [Kind.undecided]
     }
   }
+}
+
+// The claims count the calls of `ask`, and can't see the model's own. These tests watch those.
+data Call { ranges: List<Range>, answer: Answer }
+
+// Each answer differs from all the others, so that it can't be taken for another call's.
+fn Case.predict_and_log(self, ranges: [Range], edit log: List<Call>) -> Answer {
+  answer: Answer = match @predict(ranges) {
+    :bounds(bounds) => :bounds(bounds.map(bound => {
+      Range { low: bound.low, high: bound.high + F64(log.size) / 1024.0 }
+    }))
+    :failed(_) => :failed(copy "call {log.size}".bytes)
+  }
+
+  log.push(Call { ranges, answer })
+  answer
+}
+
+fn has_only_logged_answers(paving: Paving, log: [Call]) -> Bool {
+  paving.regions().all(region => {
+    answer = region.answer else return true
+    ranges = region.box.map(span => Range { low: F64(span.start), high: F64(span.end) })
+    log.has(Call { ranges, answer })
+  })
+}
+
+test "the model itself sees the calls that are counted, and gives the answers that are kept" (
+  case: Case,
+  first_calls: Allowance,
+  more_calls: Allowance,
+) {
+  var log = List<Call>()
+  paving = Paving.new(case.unknowns(), case.evidence(), first_calls, ranges => {
+    case.predict_and_log(ranges, edit log)
+  })
+
+  expect log.size == paving.model_calls() and log.size <= first_calls
+  expect has_only_logged_answers(paving, log)
+
+  rest = paving.without(each(0..3), more_calls, ranges => case.predict_and_log(ranges, edit log))
+  expect log.size == paving.model_calls() + rest.model_calls() and rest.model_calls() <= more_calls
+  expect has_only_logged_answers(rest, log)
+}
+
+test "with any allowances, widenings makes just the calls and the rows that without does" (
+  case: Case,
+  first_calls: Allowance,
+  more_calls: Allowance,
+) {
+  paving = case.pave(first_calls)
+  var calls = 0
+  widenings = paving.widenings(more_calls, ranges => {
+    calls += 1
+    case.predict(ranges)
+  })
+
+  rests = List.filled_by(3, at => paving.without(at, more_calls, ranges => case.predict(ranges)))
+  expect widenings == rests.map(rest => Widening { limits: rest.limits(), tally: rest.tally() })
+  expect calls == rests.sum(rest => rest.model_calls()) and calls <= 3 * more_calls
 }
