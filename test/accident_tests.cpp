@@ -2,7 +2,7 @@
 #include <algorithm>
 #include <random>
 
-#include "../examples/rounding.hpp"
+#include "../examples/report.hpp"
 #include "../examples/skid.hpp"
 #include "check.hpp"
 
@@ -101,8 +101,34 @@ static void printed_numbers_err_on_the_side_that_was_asked_for() {
   CHECK(std::fegetround() == FE_TONEAREST);
 }
 
+static void a_row_is_rounded_outward_and_shows_any_trouble() {
+  Limits limits = std::vector<Limit>{{"speed", {68.129, 74.501}, true, false}};
+  const std::string ends = "   68.12* to 74.51 ";
+  Tally clean{}, failed{}, broken{}, cut_short{};
+  clean.consistent = clean.overlaps = clean.excluded = 1;
+  failed.model_failed = broken.bad_bounds = cut_short.not_asked = 1;
+  CHECK(report::row(limits, clean) == ends);
+  CHECK(report::row(limits, failed) == ends + "  (the model failed in places)");
+  CHECK(report::row(limits, broken) == ends + "  (the model failed in places)");
+  CHECK(report::row(limits, cut_short) == ends + "  (the calls ran out)");
+  CHECK(report::row(std::nullopt, clean) == "  nothing on the grid fits");
+}
+
+// Rounding any of these numbers to the nearest would make the sentence say too much.
+static void an_exclusion_says_no_more_than_the_model_did() {
+  Region region{};
+  region.ranges = {{30.00001, 54.99999}, {0.6500001, 0.9999999}};
+  region.predicted = {{3.59, 18.3024}};
+  region.excluded_by = "skid marks";
+  CHECK(report::exclusion(region) ==
+        "Excluded: 30.0001 to 54.9999 km/h at friction 0.650001 to 0.999999 leaves 3.5 to 18.4 m "
+        "of skid marks.");
+}
+
 int main() {
   printed_numbers_err_on_the_side_that_was_asked_for();
+  a_row_is_rounded_outward_and_shows_any_trouble();
+  an_exclusion_says_no_more_than_the_model_did();
   a_fine_grid_hugs_the_exact_speeds();
   simulated_accidents_agree_with_the_regions(2000);
   simulated_accidents_agree_with_the_regions(INT64_MAX);

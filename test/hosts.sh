@@ -27,3 +27,13 @@ readme_block() {
 run examples/accident.cpp >$out/accident.txt
 readme_block text >$out/readme.txt
 sed 's/ *$//' $out/accident.txt | diff $out/readme.txt -
+
+# README.md's own program runs too. Its limits are the grid lines just outside
+# sqrt(2 * 9.81 * friction * marks), for the frictions and the marks that are left.
+readme_block cpp >$out/sample.cpp
+run $out/sample.cpp >$out/sample.txt
+diff - $out/sample.txt <<'END'
+all the evidence: 18.75 to 21.5 m/s
+without skid marks: 5 to 45 m/s, or beyond the grid
+without drag sled: 12.75 to 24.75 m/s
+END

@@ -1,0 +1,39 @@
+// Words the lines of the expert's report, so that none says more than was found.
+#ifndef REPORT_HPP
+#define REPORT_HPP
+
+#include <string>
+
+#include "feasible.hpp"
+#include "rounding.hpp"
+
+namespace report {
+
+// Rounding to the nearest could show a narrower range than the one that was found.
+inline std::string row(const feasible::Limits &limits, const feasible::Tally &tally) {
+  if (!limits) return "  nothing on the grid fits";
+
+  std::string text;
+  for (const feasible::Limit &limit : *limits) {
+    text += "  " + rounded_down("%6.2f", limit.range.low) + (limit.reaches_grid_low ? '*' : ' ');
+    text += " to " + rounded_up("%5.2f", limit.range.high) + (limit.reaches_grid_high ? '*' : ' ');
+  }
+  if (tally.model_failed + tally.bad_bounds > 0) text += "  (the model failed in places)";
+  if (tally.not_asked > 0) text += "  (the calls ran out)";
+  return text;
+}
+
+// Describes a region that the skid marks exclude. The sentence stays true if the region is rounded
+// inward, and what it predicts is rounded outward.
+inline std::string exclusion(const feasible::Region &region) {
+  feasible::Range speed = region.ranges[0], friction = region.ranges[1];
+  feasible::Range marks = region.predicted[0];
+  return "Excluded: " + rounded_up("%g", speed.low) + " to " + rounded_down("%g", speed.high) +
+         " km/h at friction " + rounded_up("%g", friction.low) + " to " +
+         rounded_down("%g", friction.high) + " leaves " + rounded_down("%.1f", marks.low) + " to " +
+         rounded_up("%.1f", marks.high) + " m of " + region.excluded_by + ".";
+}
+
+}  // namespace report
+
+#endif
