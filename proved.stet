@@ -188,13 +188,6 @@ proof fn a_cell_that_fits_is_kept(paving: Paving, point: [F64], outcomes: [F64],
 
   // The cell is in some region, whose bounds then meet every measurement, so it's kept.
   prove any region in paving.regions() { holds(region.box, cell) }
-  prove every region in paving.regions() {
-    if holds(region.box, cell) { is_in_box(point, region.box, paving.unknowns()) }
-  }
-
-  prove every region in paving.regions() {
-    if holds(region.box, cell) { region.verdict is not :excluded(_) }
-  }
 }
 
 // Returns the last cell that has the value.

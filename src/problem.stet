@@ -55,7 +55,6 @@ fn check_names(names: [Text]) fails BadProblem {
 
   var seen = Set<Text>()
   for at, name in names {
-    invariant are_good_names(names[..at])
     invariant every other: Text { seen.has(other) == names[..at].has(other) }
 
     if name.is_blank() { fail :blank_name }

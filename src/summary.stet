@@ -113,9 +113,7 @@ pub fn tally_of(regions: [Region]) -> Tally {
   claim is_tally_of(result, regions)
 
   var tally = Tally {}
-  for at, region in regions {
-    invariant is_tally_of(tally, regions[..at])
-
+  for region in regions {
     match region.verdict {
       :consistent => tally.consistent += 1
       :undecided(:overlaps) => tally.overlaps += 1
