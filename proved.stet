@@ -3,6 +3,7 @@
 import ./feasible { Paving, Widening }
 import ./src/evidence { Answer, Measurement, is_usable }
 import ./src/grid { Span, Unknown, are_ranges_of, holds, is_grid_cell }
+import ./src/problem { is_good_problem }
 import ./src/range { Range }
 import ./src/search { Calls, ask, is_kept }
 import ./src/summary { Limit }
@@ -38,7 +39,8 @@ spec fn all_have(ranges: [Range], values: [F64]) -> Bool {
   ranges.size == values.size and every at in 0..values.size { ranges[at].has(values[at]) }
 }
 
-// The same, of every call of the model so far. It may fail, or give broken bounds, as it likes.
+// Whether each call so far that asked about the point got bounds that hold its true outcomes. The
+// model may fail, or give broken bounds, as it likes.
 spec fn has_model_been_true_at(point: [F64], outcomes: [F64]) -> Bool {
   every ask(ranges, _) returned answer {
     if all_have(ranges, point)
@@ -102,19 +104,27 @@ pub fn the_table_leaves_out_nothing_that_fits(
   point: [F64],
   outcomes: [F64],
 ) -> (List<Limit>?, List<Widening>) {
-  proved require is_in_starting_ranges(point, unknowns), outcomes.size == evidence.size
-  claim if succeeds and has_model_been_true_at(point, outcomes) and fits(outcomes, evidence) {
-    takes_in(result.0, point, unknowns)
+  claim succeeds == is_good_problem(unknowns, evidence)
+  claim if succeeds { result.1.size == evidence.size }
+  claim if succeeds
+      and is_in_starting_ranges(point, unknowns)
+      and has_model_been_true_at(point, outcomes) {
+    if fits(outcomes, evidence) { takes_in(result.0, point, unknowns) }
   }
 
-  claim if succeeds and has_model_been_true_at(point, outcomes) {
-    result.1.size == evidence.size and every withheld, widening in result.1 {
+  claim if succeeds
+      and is_in_starting_ranges(point, unknowns)
+      and has_model_been_true_at(point, outcomes) {
+    every withheld, widening in result.1 {
       if fits_all_but(withheld, outcomes, evidence) { takes_in(widening.limits, point, unknowns) }
     }
   }
 
+  spec is_possible = is_in_starting_ranges(point, unknowns) and outcomes.size == evidence.size
   paving = Paving.new(unknowns, evidence, first_calls, model)
-  prove if has_model_been_true_at(point, outcomes) { is_model_true_at(point, outcomes, paving) }
+  prove if is_possible and has_model_been_true_at(point, outcomes) {
+    is_model_true_at(point, outcomes, paving)
+  }
 
   widenings = paving.widenings(more_calls, model)
   prove every Paving.without(_, withheld, _, _) returned rest {
@@ -136,7 +146,9 @@ pub fn the_table_leaves_out_nothing_that_fits(
   }
 
   prove every Paving.without(_, _, _, _) returned rest {
-    if has_model_been_true_at(point, outcomes) { is_model_true_at(point, outcomes, rest) }
+    if is_possible and has_model_been_true_at(point, outcomes) {
+      is_model_true_at(point, outcomes, rest)
+    }
   }
 
   prove every other: Paving {
@@ -149,12 +161,15 @@ pub fn the_table_leaves_out_nothing_that_fits(
     what_fits_is_never_left_out(other, point, outcomes)
   }
 
+  // With its measurement withheld, each of those pavings has evidence that the outcomes fit.
   prove every Paving.without(_, withheld, _, _) returned rest {
     if fits_all_but(withheld, outcomes, evidence) { fits(outcomes, rest.evidence()) }
   }
 
   prove every Paving.without(_, withheld, _, _) returned rest {
-    if has_model_been_true_at(point, outcomes) and fits_all_but(withheld, outcomes, evidence) {
+    if is_possible
+        and has_model_been_true_at(point, outcomes)
+        and fits_all_but(withheld, outcomes, evidence) {
       takes_in(rest.limits(), point, unknowns)
     }
   }
