@@ -6,20 +6,24 @@
 - SPEC.md doesn't say when the splitting stops. Here it stops at one cell of the caller's grid, or when the caller's allowance of model calls is spent.
 
 ## Rules that must always hold
-1. A speed that fits the evidence is never left outside the reported limits, as long as my model's bounds are true.
+1. A speed that fits the evidence is never left outside the reported limits, as long as my model's bounds are true. The same goes for each widening, and the evidence that it keeps.
 2. A region is excluded only when the bounds that my model gave for that very region miss a named measurement entirely.
 3. A region is called consistent only when its predicted bounds lie inside every measurement.
 4. Undecided regions always count toward the limits, including those where my model failed or was never asked.
 5. The regions cover the starting grid exactly, without overlap.
 6. Withholding a piece of evidence never narrows the limits, and that piece then excludes nothing.
 7. The limits are no wider than the regions that weren't excluded.
+8. No search calls my model more often than I allowed.
+9. A tally, the kind of an undecided region and the flags for the grid's ends are true of the regions behind them. A widening's are those of its own search.
 
 ## Other rules
 - A region is split across the unknown that has the most cells in it, the first of them on a tie. The search goes breadth first, so a shortage of calls is spread over the whole grid.
 - Neighboring regions share a grid line, so the ranges that the model sees for them have that one value in common. Their cells never overlap.
-- Grid lines may be uneven, and two may be equal, which fixes an unknown at one value. They have to be finite and in order.
+- Grid lines may be uneven, and two may be equal, which fixes an unknown at one value. There have to be two or more, finite and in order.
+- A limit reaches an end of the grid when a cell at that end isn't excluded. If that cell has no width and is excluded, the limit may have the end's value with no flag.
 - A measurement or a predicted bound may be infinite at either end, but has to hold some real number.
 - Names can't be blank, and can't repeat among the unknowns or among the measurements.
 - A region that misses several measurements names the first.
 - Withholding only explores again what that measurement alone excluded. Regions that the first search's calls didn't reach stay undecided.
 - The model runs on its caller's thread, in the rounding direction that the caller had set.
+- The example rounds a number's exact binary value, so an upper limit a hair above 1.55 prints as 1.56. Its "Excluded" line rounds the region inward, and the predicted bounds outward.

@@ -84,20 +84,31 @@ int main() {
 - **To show the reasons,** `paving.region(i)` has a region's ranges, its verdict, the model's bounds and the measurement that they missed. `paving.without("drag sled", predict, max_calls)` gives the regions with that measurement withheld.
 
 ## What's proved
-These hold for any grid, any evidence and any model that returns and doesn't change the call's arguments.
+These hold for any grid, any evidence and any model that returns and doesn't change the call's arguments. They stop at the library's edge: the C++ header and the example are only tested.
 
-- Values on the grid that truly fit the evidence are inside the limits, as long as the bounds that the model gave around them are true.
-- A region is excluded only if the bounds that the model gave for that very region miss the measurement that its verdict points to, and consistent only if they lie inside all of them. It's undecided only if neither holds, and then it's a single cell unless the calls ran out.
+- Values on the grid that truly fit the evidence are inside the limits, as long as the bounds that the model gave around them are true. On the same terms, each row of `widenings` holds all the values that fit the other measurements, however few calls it's allowed.
+- A region is excluded only if the bounds that the model gave for that very region miss the measurement that its verdict points to, which is the first that they miss. It's consistent only if they lie inside all of them. It's undecided only if neither holds, and then it's a single cell unless the calls ran out.
+- An undecided region has the right reason: its bounds overlap, the model failed, its bounds were broken, or it wasn't asked about. A region goes unasked only when a search has spent all its calls.
+- Each count in a tally is the number of regions with that verdict.
 - The limits hold every region that isn't excluded, including each undecided one, and each end is the end of such a region. They're absent only if every region is excluded.
+- A limit's flag for an end of the grid is set just when a region that isn't excluded has a cell at that end. So if it isn't set, and the model's bounds are true, no value at that end fits.
 - Each cell of the grid is in exactly one region, and no region has any other cell.
 - All of that holds for the paving that `without` returns. The withheld measurement excludes nothing there, and neither `without` nor `widenings` ever narrows the limits.
-- No search calls the model more than `max_calls` times. `widenings` makes one search for each measurement.
+- `widenings` has a row for each measurement, in order, with the very limits and tally of the paving that `without` made for that measurement.
+- No search calls the model more than `max_calls` times. `widenings` makes one search for each measurement, gives each your `max_calls`, and makes no other call.
+- A problem is accepted just when its names, grid lines and measurements are as NOTES.md says.
 - The library doesn't panic on arguments that it accepts, though it can run out of memory.
+
+What these say of the model's calls and answers is proved of `ask`, a one-line function that calls the model. That `ask` passes each call on once and unchanged, and that nothing goes round it, is only tested.
+
+## What's checked as it runs
+- The header refuses a negative `max_calls`, an empty model, a name that no measurement has and an index that no region has. The library refuses to withhold a position that has no measurement.
 
 ## What's only tested
 - The C++ header, which carries values across, looks up names and a region's ranges, and turns the model's exceptions into failures.
-- That `widenings` lists each measurement's own result, in order. It's compared with a plain version that looks at every cell, as the verdicts and limits are.
-- The counts in a tally, which kind of undecided a region is, the flags for the grid's ends, the spacing of `Unknown::evenly`, and which problems are refused.
+- Where a region is cut, and the order of the search. With calls to spare, the verdicts and limits are compared with a plain version that looks at every cell.
+- The spacing of `Unknown::evenly`, and which fault a refusal names.
 - The example's physics, against algebra and simulated accidents. Nothing checks that your own model's bounds are true.
+- The example's warnings and its rounding, which relies on a `printf` that follows the rounding direction, as glibc's does.
 
-test/hosts.sh builds and runs the C++ tests.
+test/hosts.sh builds and runs the C++ tests and both programs above, and compares the example's output with this page.
