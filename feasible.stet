@@ -50,7 +50,7 @@ export fn Paving.new(
           are_ranges_of(ranges, region.box, unknowns) and identical(answer, given)
         }
       } else {
-        result.model_calls == max_calls
+        result.model_calls() == max_calls
       }
     }
   }
@@ -115,7 +115,7 @@ export fn Paving.without(
           are_ranges_of(ranges, region.box, @unknowns) and identical(answer, given)
         }
       } else {
-        result.model_calls == max_calls
+        result.model_calls() == max_calls
       }
   }
 
