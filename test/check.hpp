@@ -6,6 +6,10 @@
 #include <cstdlib>
 #include <string>
 
+#ifdef __x86_64__
+#include <xmmintrin.h>
+#endif
+
 #include "feasible.hpp"
 
 #define CHECK(...)                                                              \

@@ -56,6 +56,20 @@ static void the_model_runs_in_its_callers_rounding_direction() {
   std::fesetround(FE_TONEAREST);
 }
 
+#ifdef __x86_64__
+// Interval libraries often set the direction of the SSE unit alone, since it does all doubles.
+static void a_model_that_relies_on_the_sse_direction_loses_nothing() {
+  volatile double large = 1e16;
+  _MM_SET_ROUNDING_MODE(_MM_ROUND_UP);
+  Paving paving({{"x", {0.25, 0.75}}}, {{"ruler", {0.4, 0.6}}}, [&](Ranges ranges) {
+    volatile double minus_low = -ranges[0].low - large, high = ranges[0].high + large;
+    return std::vector<Range>{{-(minus_low + large), high - large}};
+  }, 9);
+  CHECK(paving.limits() && is_range(paving.limits()->at(0).range, 0.25, 0.75));
+  std::fesetround(FE_TONEAREST);
+}
+#endif
+
 static void bad_arguments_are_refused() {
   using Invalid = std::invalid_argument;
   CHECK(thrown_by<Invalid>([] { pave_x({3, 2}); }) ==
@@ -202,6 +216,9 @@ int main() {
   a_model_that_throws_leaves_its_cells_in_the_limits();
   a_model_that_returns_nothing_excludes_nothing();
   the_model_runs_in_its_callers_rounding_direction();
+#ifdef __x86_64__
+  a_model_that_relies_on_the_sse_direction_loses_nothing();
+#endif
   bad_arguments_are_refused();
   a_grid_too_large_for_memory_throws();
   regions_say_why_they_got_their_verdicts();
