@@ -101,6 +101,14 @@ static void printed_numbers_err_on_the_side_that_was_asked_for() {
   CHECK(std::fegetround() == FE_TONEAREST);
 }
 
+static void printing_neither_follows_nor_changes_its_callers_rounding() {
+  under_every_rounding([] {
+    const std::vector<bool> callers = observed_rounding();
+    CHECK(rounded_down("%.1f", 3.59) == "3.5" && rounded_up("%.1f", 3.51) == "3.6");
+    CHECK(observed_rounding() == callers);
+  });
+}
+
 static void a_row_is_rounded_outward_and_shows_any_trouble() {
   Limits limits = std::vector<Limit>{{"speed", {68.129, 74.501}, true, false}};
   const std::string ends = "   68.12* to 74.51 ";
@@ -127,6 +135,7 @@ static void an_exclusion_says_no_more_than_the_model_did() {
 
 int main() {
   printed_numbers_err_on_the_side_that_was_asked_for();
+  printing_neither_follows_nor_changes_its_callers_rounding();
   a_row_is_rounded_outward_and_shows_any_trouble();
   an_exclusion_says_no_more_than_the_model_did();
   a_fine_grid_hugs_the_exact_speeds();

@@ -174,6 +174,33 @@ static void a_widening_shows_a_failure_that_only_its_own_search_met() {
   CHECK(is_range(limit.range, 4, 16) && !limit.reaches_grid_low && limit.reaches_grid_high);
 }
 
+static void every_search_keeps_its_callers_rounding_for_the_model_and_afterward() {
+  under_every_rounding([] {
+    const std::vector<bool> callers = observed_rounding();
+    int calls = 0;
+    Model untidy_model = [&](Ranges ranges) {
+      CHECK(observed_rounding() == callers);
+      std::fesetround(calls % 2 ? FE_UPWARD : FE_DOWNWARD);
+      if (++calls % 2 == 0) throw std::domain_error("out of luck");
+      return two_witness_model(ranges);
+    };
+    auto check_search = [&] {
+      CHECK(std::exchange(calls, 0) >= 2);
+      CHECK(observed_rounding() == callers);
+    };
+
+    Paving paving({Unknown::evenly("x", 0, 16, 16)}, {{"ann", {2.5, 6.5}}, {"bo", {4.5, 10.5}}},
+                  untidy_model, 100);
+    check_search();
+    paving.without("ann", untidy_model, 100);
+    check_search();
+    paving.widenings(untidy_model, 100);
+    check_search();
+    CHECK(thrown_by<std::invalid_argument>([&] { pave_x({3, 2}); }) != "nothing was thrown");
+    CHECK(observed_rounding() == callers);
+  });
+}
+
 static void a_measurement_is_withheld_by_name() {
   Paving rest = pave_for_witnesses().without("ann", two_witness_model, 100);
   CHECK(is_range(rest.limits().value()[0].range, 4, 11));
@@ -225,6 +252,7 @@ int main() {
   widenings_name_what_was_withheld();
   each_search_gets_the_allowance_that_was_given();
   a_widening_shows_a_failure_that_only_its_own_search_met();
+  every_search_keeps_its_callers_rounding_for_the_model_and_afterward();
   a_measurement_is_withheld_by_name();
   a_model_may_call_the_library();
   a_copy_outlives_its_original();
