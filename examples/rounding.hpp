@@ -10,10 +10,11 @@
 // floor(value * 100) / 100, would round twice, and can end up on the wrong side.
 inline std::string rounded_toward(int direction, const char *format, double value) {
   char text[400];  // The largest double has 309 digits before the point.
-  const int before = std::fegetround();
+  std::fenv_t before;
+  std::fegetenv(&before);
   std::fesetround(direction);
   std::snprintf(text, sizeof text, format, value);
-  std::fesetround(before);
+  std::fesetenv(&before);
   return text;
 }
 

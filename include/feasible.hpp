@@ -19,6 +19,10 @@
 #include <utility>
 #include <vector>
 
+#ifdef __x86_64__
+#include <xmmintrin.h>
+#endif
+
 // Otherwise the C types are hidden, and g++ warns about every class that holds one.
 #ifndef STET_HIDES_NOTHING
 #define STET_HIDES_NOTHING
@@ -118,19 +122,37 @@ class Heap {
   feasible_Heap heap_{};
 };
 
+// The rounding direction that was set when this was made. On x86-64, doubles follow the SSE unit's,
+// which a caller may have set alone, and which fegetround doesn't read.
+class Rounding {
+ public:
+  void restore() const {
+    std::fesetround(direction_);
+#ifdef __x86_64__
+    _MM_SET_ROUNDING_MODE(sse_direction_);
+#endif
+  }
+
+ private:
+  const int direction_ = std::fegetround();
+#ifdef __x86_64__
+  const unsigned sse_direction_ = _MM_GET_ROUNDING_MODE();
+#endif
+};
+
 // Lets the library call a Model. It holds the latest answer until the library has copied it.
 class Asker {
  public:
   explicit Asker(const Model &model) : model_(model) {
     if (!model) throw std::invalid_argument("the model is empty");
   }
-  ~Asker() { std::fesetround(rounding_); }
+  ~Asker() { rounding_.restore(); }
 
   static feasible_Answer ask(void *context, feasible_RangeSlice ranges) noexcept {
     Asker &self = *static_cast<Asker *>(context);
 
     // The library rounds to the nearest, but a model's bounds may rely on its caller's direction.
-    std::fesetround(self.rounding_);
+    self.rounding_.restore();
     feasible_Answer answer{};
     try {
       self.bounds_ = self.model_({ranges.data, ranges.size});
@@ -150,7 +172,7 @@ class Asker {
 
  private:
   const Model &model_;
-  const int rounding_ = std::fegetround();
+  const Rounding rounding_{};
   std::vector<Range> bounds_;
   std::string failure_;
 };
