@@ -8,6 +8,19 @@
 using namespace feasible;
 using Ranges = std::span<const Range>;
 
+// Once this many allocations have been made, all others fail. If it's negative, none does.
+static thread_local int allocations_left = -1;
+
+// These aren't inlined, since g++ would then warn that `new` is paired with `free`.
+[[gnu::noinline]] void *operator new(std::size_t size) {
+  void *block = allocations_left == 0 ? nullptr : std::malloc(size);
+  if (!block) throw std::bad_alloc();
+  if (allocations_left > 0) allocations_left--;
+  return block;
+}
+[[gnu::noinline]] void operator delete(void *block) noexcept { std::free(block); }
+[[gnu::noinline]] void operator delete(void *block, std::size_t) noexcept { std::free(block); }
+
 static std::vector<Range> direct_model(Ranges ranges) { return {ranges.begin(), ranges.end()}; }
 
 // One unknown, whose eight cells run from 0 to 8, and one measurement of it.
@@ -87,6 +100,17 @@ static void bad_arguments_are_refused() {
 static void a_grid_too_large_for_memory_throws() {
   CHECK(thrown_by<std::bad_alloc>([] { Unknown::evenly("x", 0, 8, INT64_MAX); }) ==
         "std::bad_alloc");
+}
+
+static void a_model_may_fail_just_as_memory_runs_out() {
+  const std::domain_error error("a message that's too long to fit inside a std::string");
+  Paving paving = pave_x({20, 30}, [&](Ranges) -> std::vector<Range> {
+    allocations_left = 0;
+    throw error;
+  });
+  allocations_left = -1;
+  CHECK(paving.tally().model_failed == 8);
+  CHECK(paving.region(0).failure == "there was no memory to keep the model's message");
 }
 
 // Returns the one region that has the cell.
@@ -248,6 +272,7 @@ int main() {
 #endif
   bad_arguments_are_refused();
   a_grid_too_large_for_memory_throws();
+  a_model_may_fail_just_as_memory_runs_out();
   regions_say_why_they_got_their_verdicts();
   widenings_name_what_was_withheld();
   each_search_gets_the_allowance_that_was_given();
