@@ -225,6 +225,34 @@ static void every_search_keeps_its_callers_rounding_for_the_model_and_afterward(
   });
 }
 
+// Memory runs out at each allocation of the header's or the model's in turn, and stays out.
+static void a_lack_of_memory_throws_or_leaves_limits_that_hold() {
+  const Paving earlier = pave_for_witnesses();
+  const Model patchy_model = [](Ranges ranges) {
+    if (ranges[0].high == 16) throw std::domain_error("the formulas don't hold at such a speed");
+    return two_witness_model(ranges);
+  };
+  auto holds = [](const Limits &limits, double low, double high) {
+    return limits && limits->at(0).range.low <= low && high <= limits->at(0).range.high;
+  };
+
+  for (int allowed = 0, left = 0; left == 0; allowed++) {
+    allocations_left = allowed;
+    try {
+      Paving paving({Unknown::evenly("x", 0, 16, 16)}, {{"ann", {2.5, 6.5}}, {"bo", {4.5, 10.5}}},
+                    patchy_model, 100);
+      CHECK(holds(paving.limits(), 4.5, 6.5));
+      CHECK(holds(earlier.without("ann", patchy_model, 100).limits(), 4.5, 10.5));
+      CHECK(holds(earlier.widenings(patchy_model, 100)[1].limits, 2.5, 6.5));
+      CHECK(region_at(paving, 15).failure == "the formulas don't hold at such a speed");
+    } catch (const std::bad_alloc &) {
+      CHECK(allocations_left == 0);
+    }
+    left = std::exchange(allocations_left, -1);
+    CHECK(is_range(earlier.limits().value()[0].range, 4, 7));
+  }
+}
+
 static void a_measurement_is_withheld_by_name() {
   Paving rest = pave_for_witnesses().without("ann", two_witness_model, 100);
   CHECK(is_range(rest.limits().value()[0].range, 4, 11));
@@ -278,6 +306,7 @@ int main() {
   each_search_gets_the_allowance_that_was_given();
   a_widening_shows_a_failure_that_only_its_own_search_met();
   every_search_keeps_its_callers_rounding_for_the_model_and_afterward();
+  a_lack_of_memory_throws_or_leaves_limits_that_hold();
   a_measurement_is_withheld_by_name();
   a_model_may_call_the_library();
   a_copy_outlives_its_original();
