@@ -3,7 +3,8 @@
 // which makes every decision.
 //
 // A bad argument throws std::invalid_argument, except that a name that isn't UTF-8 throws
-// std::runtime_error. A lack of memory throws std::bad_alloc.
+// std::runtime_error. A lack of memory throws std::bad_alloc, except inside the model, where it
+// counts as a failure like any other.
 #ifndef FEASIBLE_HPP
 #define FEASIBLE_HPP
 
@@ -153,24 +154,37 @@ class Asker {
 
     // The library rounds to the nearest, but a model's bounds may rely on its caller's direction.
     self.rounding_.restore();
-    feasible_Answer answer{};
     try {
       self.bounds_ = self.model_({ranges.data, ranges.size});
+      feasible_Answer answer{};
       answer.kind = feasible_Answer_bounds;
       answer.bounds = {self.bounds_.data(), self.bounds_.size(), 0};
       return answer;
     } catch (const std::exception &error) {
-      self.failure_ = error.what();
+      return failed(self.keep(error.what()));
     } catch (...) {
-      self.failure_ = "the model threw something that isn't a std::exception";
+      return failed("the model threw something that isn't a std::exception");
     }
-    answer.kind = feasible_Answer_failed;
-    auto *message = reinterpret_cast<std::uint8_t *>(self.failure_.data());
-    answer.failed = {message, self.failure_.size(), 0};
-    return answer;
   }
 
  private:
+  static feasible_Answer failed(std::string_view message) noexcept {
+    feasible_Answer answer{};
+    answer.kind = feasible_Answer_failed;
+    auto *bytes = reinterpret_cast<std::uint8_t *>(const_cast<char *>(message.data()));
+    answer.failed = {bytes, message.size(), 0};
+    return answer;
+  }
+
+  // Copies an exception's message, so that it outlives the exception.
+  std::string_view keep(const char *message) noexcept {
+    try {
+      return failure_ = message;
+    } catch (const std::bad_alloc &) {
+      return "there was no memory to keep the model's message";
+    }
+  }
+
   const Model &model_;
   const Rounding rounding_{};
   std::vector<Range> bounds_;
