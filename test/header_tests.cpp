@@ -269,6 +269,15 @@ static void a_model_may_call_the_library() {
   CHECK(is_range(outer.limits().value()[0].range, 2, 7));
 }
 
+static void a_model_that_edits_the_callers_grid_loses_nothing() {
+  std::vector<Unknown> unknowns = {Unknown::evenly("x", 0, 8, 8)};
+  Paving paving(unknowns, {{"ruler", {2.5, 6.5}}}, [&](Ranges ranges) {
+    for (double &line : unknowns[0].lines) line += 100;
+    return direct_model(ranges);
+  }, 100);
+  CHECK(paving.limits() && is_range(paving.limits()->at(0).range, 2, 7));
+}
+
 static void a_copy_outlives_its_original() {
   std::optional<Paving> original = pave_x({2.5, 6.5});
   Paving copy = std::move(*original);
@@ -309,6 +318,7 @@ int main() {
   a_lack_of_memory_throws_or_leaves_limits_that_hold();
   a_measurement_is_withheld_by_name();
   a_model_may_call_the_library();
+  a_model_that_edits_the_callers_grid_loses_nothing();
   a_copy_outlives_its_original();
   threads_may_share_a_paving();
 }
