@@ -278,6 +278,38 @@ static void a_model_that_edits_the_callers_grid_loses_nothing() {
   CHECK(paving.limits() && is_range(paving.limits()->at(0).range, 2, 7));
 }
 
+static bool are_witness_limits(const Limits &limits, double low, double high) {
+  return limits && limits->size() == 1 && limits->at(0).name == "x" &&
+         is_range(limits->at(0).range, low, high);
+}
+
+// The model overwrites everything that a call was given, including the paving that it was made on.
+static void each_search_answers_for_its_arguments_as_they_were() {
+  std::vector<Unknown> unknowns = {Unknown::evenly("x", 0, 16, 16)};
+  std::vector<Measurement> evidence = {{"ann", {2.5, 6.5}}, {"bo", {4.5, 10.5}}};
+  std::string name;
+  Paving paving = pave_for_witnesses();
+  const Model meddling_model = [&](Ranges ranges) {
+    unknowns[0].name[0] = evidence[0].name[0] = '?';
+    for (double &line : unknowns[0].lines) line = NAN;
+    evidence[1].range = {20, 30};
+    name = "bo";
+    paving = Paving({{"y", {50, 60}}}, {{"cy", {0, 1}}, {"di", {0, 1}}}, two_witness_model, 9);
+    return two_witness_model(ranges);
+  };
+
+  paving = Paving(unknowns, evidence, meddling_model, 100);
+  CHECK(are_witness_limits(paving.limits(), 4, 7) && region_at(paving, 8).excluded_by == "ann");
+
+  name = "ann";
+  CHECK(are_witness_limits(paving.without(name, meddling_model, 100).limits(), 4, 11));
+
+  paving = pave_for_witnesses();
+  std::vector<Widening> widenings = paving.widenings(meddling_model, 100);
+  CHECK(widenings[0].withheld == "ann" && are_witness_limits(widenings[0].limits, 4, 11));
+  CHECK(widenings[1].withheld == "bo" && are_witness_limits(widenings[1].limits, 2, 7));
+}
+
 static void a_copy_outlives_its_original() {
   std::optional<Paving> original = pave_x({2.5, 6.5});
   Paving copy = std::move(*original);
@@ -319,6 +351,7 @@ int main() {
   a_measurement_is_withheld_by_name();
   a_model_may_call_the_library();
   a_model_that_edits_the_callers_grid_loses_nothing();
+  each_search_answers_for_its_arguments_as_they_were();
   a_copy_outlives_its_original();
   threads_may_share_a_paving();
 }
