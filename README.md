@@ -84,7 +84,7 @@ int main() {
 - **To show the reasons,** `paving.region(i)` has a region's ranges, its verdict, the model's bounds and the measurement that they missed. `paving.without("drag sled", predict, max_calls)` gives the regions with that measurement withheld.
 
 ## What's proved
-These hold for any grid, any evidence and any model that returns and doesn't change the call's arguments. They stop at the library's edge: the C++ header and the example are only tested.
+These hold for any grid, any evidence and any model that returns. They stop at the library's edge: the C++ header and the example are only tested.
 
 - Values on the grid that truly fit the evidence are inside the limits, as long as the bounds that the model gave around them are true. On the same terms, each row of `widenings` holds all the values that fit the other measurements, however few calls it's allowed.
 - A region is excluded only if the bounds that the model gave for that very region miss the measurement that its verdict points to, which is the first that they miss. It's consistent only if they lie inside all of them. It's undecided only if neither holds, and then it's a single cell unless the calls ran out.
@@ -105,7 +105,7 @@ What these say of the model's calls and answers is proved of `ask`, a one-line f
 - The header refuses a negative `max_calls`, an empty model, a name that no measurement has and an index that no region has. The library refuses to withhold a position that has no measurement.
 
 ## What's only tested
-- The C++ header, which carries values across, looks up names and a region's ranges, and turns the model's exceptions into failures.
+- The C++ header, which carries values across, looks up names and a region's ranges, turns the model's exceptions into failures, and gives each search its own copy of the arguments. The proofs rely on those not changing during a call.
 - Where a region is cut, and the order of the search. With calls to spare, the verdicts and limits are compared with a plain version that looks at every cell.
 - The spacing of `Unknown::evenly`, and which fault a refusal names.
 - The example's physics, against algebra and simulated accidents. Nothing checks that your own model's bounds are true.

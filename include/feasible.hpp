@@ -228,12 +228,12 @@ inline Unknown Unknown::evenly(std::string name, double low, double high, std::i
 class Paving {
  public:
   // Calls the model at most max_calls times, on this thread. What those calls don't reach is left
-  // undecided.
-  Paving(const std::vector<Unknown> &unknowns, const std::vector<Measurement> &evidence,
-         const Model &model, std::int64_t max_calls) {
+  // undecided. The vectors are taken by value, so that the model can't change what's being read.
+  Paving(std::vector<Unknown> unknowns, std::vector<Measurement> evidence, const Model &model,
+         std::int64_t max_calls) {
     std::vector<feasible_Unknown> lent_unknowns;
-    for (const Unknown &unknown : unknowns) {
-      feasible_F64List lines{const_cast<double *>(unknown.lines.data()), unknown.lines.size(), 0};
+    for (Unknown &unknown : unknowns) {
+      feasible_F64List lines{unknown.lines.data(), unknown.lines.size(), 0};
       lent_unknowns.push_back({.name = detail::lend(unknown.name), .lines = lines});
     }
     std::vector<feasible_Measurement> lent_evidence;
@@ -294,14 +294,16 @@ class Paving {
   // Withholds each measurement in turn, with at most max_calls more calls for each. Pass the model
   // that made this paving, since its earlier answers are used again.
   std::vector<Widening> widenings(const Model &model, std::int64_t max_calls) const {
+    const Paving first = *this;  // The model might assign to this paving, or destroy it.
     detail::Heap heap;
     detail::Asker asker(model);
-    auto found = heap.call<feasible_WideningList>(feasible_try_Paving_widenings, &handle_,
+    auto found = heap.call<feasible_WideningList>(feasible_try_Paving_widenings, &first.handle_,
                                                   detail::checked_calls(max_calls),
                                                   detail::Asker::ask, &asker);
     std::vector<Widening> widenings;
     for (std::size_t at = 0; at < found.size; at++) {
-      widenings.push_back({name_at(at), named(found.data[at].limits), found.data[at].tally});
+      const feasible_Widening &widening = found.data[at];
+      widenings.push_back({first.name_at(at), first.named(widening.limits), widening.tally});
     }
     return widenings;
   }
@@ -309,11 +311,12 @@ class Paving {
   // Returns the whole paving behind one of those widenings. The model still predicts the withheld
   // measurement, in its usual place.
   Paving without(std::string_view name, const Model &model, std::int64_t max_calls) const {
+    const Paving first = *this;  // as in widenings
     detail::Asker asker(model);
     Paving rest;
     rest.handle_ = rest.heap_->call<feasible_Paving>(
-        feasible_try_Paving_without, &handle_, position_of(name), detail::checked_calls(max_calls),
-        detail::Asker::ask, &asker);
+        feasible_try_Paving_without, &first.handle_, position_of(name),
+        detail::checked_calls(max_calls), detail::Asker::ask, &asker);
     return rest;
   }
 
