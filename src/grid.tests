@@ -11,7 +11,12 @@ test "even lines begin and end exactly where they were asked to" {
 test "there are no even lines for a bad range or count" {
   expect even_lines(0.0, 1.0, each(0, -1)) is none
   expect even_lines(0.0, each(-1.0, F64.nan(), F64.infinity()), 4) is none
-  expect even_lines(-F64.max_value(), F64.max_value(), 4) is none
+}
+
+test "a range of huge numbers has even lines too" {
+  most = F64.max_value()
+  expect even_lines(0.0, most, 2) == [0.0, most / 2.0, most]
+  expect even_lines(-most, most, 2) == [-most, 0.0, most]
 }
 
 test "even lines always make a valid grid" (a: F64, b: F64, cells: u8) {
