@@ -29,6 +29,8 @@ pub spec fn is_ruled(unknown: Unknown) -> Bool {
 
 // Returns the lines that divide low to high into equal cells, or none if there's no such grid.
 export fn even_lines(low: F64, high: F64, cells: Int) -> List<F64>? {
+  claim (result is not none)
+    == (cells >= 1 and low.is_finite() and high.is_finite() and low <= high)
   claim if result is some(lines) {
     lines.size == cells + 1 and lines[0] == low and lines[cells] == high
   }
