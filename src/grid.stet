@@ -35,14 +35,21 @@ export fn even_lines(low: F64, high: F64, cells: Int) -> List<F64>? {
     lines.size == cells + 1 and lines[0] == low and lines[cells] == high
   }
 
-  width = high - low
-  if cells < 1 or width < 0.0 or not (width * F64(cells)).is_finite() { return none }
+  if cells < 1 or not low.is_finite() or not high.is_finite() or low > high { return none }
+
+  // A huge range is scaled down, by a power of two, until no count of cells can overflow it.
+  scale = if ((high - low) * F64(cells)).is_finite() { 1.0 } else { 0.5.powi(66) }
+  start = low * scale
+  width = high * scale - start
 
   var lines: List<F64> = [low]
   lines.reserve(cells)
 
   // Rounding could put a line of a very fine grid just past high.
-  for at in 1..cells { lines.push(min(low + width * F64(at) / F64(cells), high)) }
+  for at in 1..cells {
+    lines.push(min((start + width * F64(at) / F64(cells)) / scale, high))
+  }
+
   lines.push(high)
   lines
 }
