@@ -28,6 +28,22 @@ test "a bad grid or measurement is refused by name" {
   )
 }
 
+test "a refusal names the one at fault, wherever it is in its list" {
+  names: List<Text> = ["a", "b", "c"]
+  unknowns = names.map(name => unit_grid(name, 2))
+  evidence = names.map(name => measured(name, 1.0, 2.0))
+  at = each(0..3)
+  name = names[at]
+
+  var bad_unknowns = copy unknowns, bad_evidence = copy evidence
+  bad_unknowns[at].lines.reverse()
+  bad_evidence[at].range.low = 3.0
+  expect pave_directly(bad_unknowns, evidence) fails :bad_grid(name)
+  expect pave_directly(unknowns, bad_evidence) fails :bad_measurement(name)
+  expect pave_directly(unknowns + [unknowns[at]], evidence) fails :repeated_name(name)
+  expect pave_directly(unknowns, evidence + [evidence[at]]) fails :repeated_name(name)
+}
+
 test "names have to tell things apart" {
   x = unit_grid("x", 8)
   skid = measured("skid", 1.0, 2.0)

@@ -25,6 +25,14 @@ test "even lines always make a valid grid" (a: F64, b: F64, cells: u8) {
   }
 }
 
+// Every line here is a float exactly, at the smallest and the largest sizes too.
+test "even lines are evenly spaced" (first: i16, step: u8, cells: u8) {
+  unit = each(0.5.powi(1000), 1.0, 2.0.powi(1006))
+  count = Int(cells) + 1
+  lines = List.filled_by(count + 1, at => F64(Int(first) + at * Int(step)) * unit)
+  expect even_lines(lines[0], lines[count], count) == lines
+}
+
 test "a grid may be finer than its floats" {
   lines = even_lines(1.0, 1.0.nextafter(2.0), 100) else panic("the range is a good one")
   expect Unknown { name: "x", lines }.is_valid()
