@@ -133,11 +133,25 @@ static void an_exclusion_says_no_more_than_the_model_did() {
         "of skid marks.");
 }
 
+static std::string exclusion_of(Range speed, Range friction) {
+  Region region{};
+  region.ranges = {speed, friction};
+  region.predicted = {{35.5, 95}};
+  region.excluded_by = "skid marks";
+  return report::exclusion(region);
+}
+
+static void an_exclusion_shows_a_fixed_unknown_as_it_was_given() {
+  CHECK(exclusion_of({80, 130}, {0.7, 0.7}) ==
+        "Excluded: 80 to 130 km/h at friction 0.7 to 0.7 leaves 35.5 to 95.0 m of skid marks.");
+}
+
 int main() {
   printed_numbers_err_on_the_side_that_was_asked_for();
   printing_neither_follows_nor_changes_its_callers_rounding();
   a_row_is_rounded_outward_and_shows_any_trouble();
   an_exclusion_says_no_more_than_the_model_did();
+  an_exclusion_shows_a_fixed_unknown_as_it_was_given();
   a_fine_grid_hugs_the_exact_speeds();
   simulated_accidents_agree_with_the_regions(2000);
   simulated_accidents_agree_with_the_regions(INT64_MAX);
