@@ -146,12 +146,32 @@ static void an_exclusion_shows_a_fixed_unknown_as_it_was_given() {
         "Excluded: 80 to 130 km/h at friction 0.7 to 0.7 leaves 35.5 to 95.0 m of skid marks.");
 }
 
+static void an_exclusions_ranges_are_in_order_and_inside_the_region_however_narrow() {
+  std::mt19937_64 random(1);
+  auto draw = [&](int narrowing) {
+    double low = std::uniform_real_distribution(0.01, 200.0)(random);
+    return Range{low, low + std::ldexp(low, -narrowing)};
+  };
+  auto is_inside = [](Range shown, Range exact) {
+    return exact.low <= shown.low && shown.low <= shown.high && shown.high <= exact.high;
+  };
+
+  for (int round = 0; round < 6000; round++) {
+    Range speed = draw(round % 60), friction = draw(round / 100), shown_speed, shown_friction;
+    CHECK(std::sscanf(exclusion_of(speed, friction).c_str(),
+                      "Excluded: %lf to %lf km/h at friction %lf to %lf", &shown_speed.low,
+                      &shown_speed.high, &shown_friction.low, &shown_friction.high) == 4);
+    CHECK(is_inside(shown_speed, speed) && is_inside(shown_friction, friction));
+  }
+}
+
 int main() {
   printed_numbers_err_on_the_side_that_was_asked_for();
   printing_neither_follows_nor_changes_its_callers_rounding();
   a_row_is_rounded_outward_and_shows_any_trouble();
   an_exclusion_says_no_more_than_the_model_did();
   an_exclusion_shows_a_fixed_unknown_as_it_was_given();
+  an_exclusions_ranges_are_in_order_and_inside_the_region_however_narrow();
   a_fine_grid_hugs_the_exact_speeds();
   simulated_accidents_agree_with_the_regions(2000);
   simulated_accidents_agree_with_the_regions(INT64_MAX);
