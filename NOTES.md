@@ -26,4 +26,4 @@
 - A region that misses several measurements names the first.
 - Withholding only explores again what that measurement alone excluded. Regions that the first search's calls didn't reach stay undecided.
 - The model runs on its caller's thread, in the rounding direction that the caller had set, even for the SSE unit alone. The caller has that direction again afterward. Floating-point traps and flushing to zero are off while the model runs.
-- The example rounds a number's exact binary value, so an upper limit a hair above 1.55 prints as 1.56. Its "Excluded" line rounds the region inward, and the predicted bounds outward.
+- The example rounds a number's exact binary value, so an upper limit a hair above 1.55 prints as 1.56. Its "Excluded" line rounds the predicted bounds outward, and the region inward, except that a range too narrow for that is shown unrounded.

@@ -2,6 +2,7 @@
 #ifndef REPORT_HPP
 #define REPORT_HPP
 
+#include <cstdlib>
 #include <string>
 
 #include "feasible.hpp"
@@ -23,15 +24,21 @@ inline std::string row(const feasible::Limits &limits, const feasible::Tally &ta
   return text;
 }
 
+// Rounds a range inward, unless it's so narrow that its ends would then cross.
+inline std::string inward(feasible::Range range) {
+  std::string low = rounded_up("%g", range.low), high = rounded_down("%g", range.high);
+  if (std::atof(low.c_str()) <= std::atof(high.c_str())) return low + " to " + high;
+  return unrounded(range.low) + " to " + unrounded(range.high);
+}
+
 // Describes a region that the skid marks exclude. The sentence stays true if the region is rounded
 // inward, and what it predicts is rounded outward.
 inline std::string exclusion(const feasible::Region &region) {
   feasible::Range speed = region.ranges[0], friction = region.ranges[1];
   feasible::Range marks = region.predicted[0];
-  return "Excluded: " + rounded_up("%g", speed.low) + " to " + rounded_down("%g", speed.high) +
-         " km/h at friction " + rounded_up("%g", friction.low) + " to " +
-         rounded_down("%g", friction.high) + " leaves " + rounded_down("%.1f", marks.low) + " to " +
-         rounded_up("%.1f", marks.high) + " m of " + region.excluded_by + ".";
+  return "Excluded: " + inward(speed) + " km/h at friction " + inward(friction) + " leaves " +
+         rounded_down("%.1f", marks.low) + " to " + rounded_up("%.1f", marks.high) + " m of " +
+         region.excluded_by + ".";
 }
 
 }  // namespace report

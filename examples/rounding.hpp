@@ -3,6 +3,7 @@
 #define ROUNDING_HPP
 
 #include <cfenv>
+#include <charconv>
 #include <cstdio>
 #include <string>
 
@@ -24,6 +25,12 @@ inline std::string rounded_down(const char *format, double value) {
 
 inline std::string rounded_up(const char *format, double value) {
   return rounded_toward(FE_UPWARD, format, value);
+}
+
+// The shortest decimal that reads back as the very same number.
+inline std::string unrounded(double value) {
+  char text[32];
+  return {text, std::to_chars(text, text + sizeof text, value).ptr};
 }
 
 #endif
