@@ -9,7 +9,9 @@ import ./src/problem { BadProblem, check_problem, is_good_problem }
 import ./src/range { Range }
 import ./src/search { Calls, Region, ask, explore, is_kept, is_settled, regions_at }
 import ./src/summary { Limit, Tally, are_limits_of, encloses, is_tally_of, limits_of, tally_of }
-import ./src/withholding { is_withheld_from, keeps_box, reopen, stays, withhold }
+import ./src/withholding {
+  is_ruled_out, is_withheld_from, keeps_answer, keeps_box, reopen, stays, withhold,
+}
 
 // A grid that has been divided into consistent, excluded and undecided regions.
 pub type Paving {
@@ -104,6 +106,14 @@ export fn Paving.without(
   }
 
   claim encloses(result.limits(), @limits())
+
+  // Nothing else that was found is lost either: no failure of the model is forgotten, and what
+  // another measurement rules out can't widen the limits and be put down to this one.
+  claim every before in @regions {
+    if is_kept(before) or is_ruled_out(before, result.evidence) {
+      keeps_answer(result.regions, before)
+    }
+  }
 
   // A region's answer is the one that it had before, or else is as in Paving.new.
   claim every region in result.regions {

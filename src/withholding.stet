@@ -32,6 +32,16 @@ pub spec fn keeps_box(regions: [Region], box: [Span]) -> Bool {
   any region in regions { is_kept(region) and region.box == box }
 }
 
+pub spec fn is_ruled_out(region: Region, evidence: [Measurement]) -> Bool {
+  any at in 0..evidence.size { rules_out(region.answer, evidence, at) }
+}
+
+pub spec fn keeps_answer(regions: [Region], before: Region) -> Bool {
+  any region in regions {
+    region.box == before.box and identical(region.answer, before.answer)
+  }
+}
+
 fn judged_again(region: Region, evidence: [Measurement]) -> Region {
   Region { ..region, verdict: judge(region.answer, evidence) }
 }
@@ -47,6 +57,10 @@ pub fn reopen(regions: [Region], evidence: [Measurement]) -> (List<Region>, List
     if stays(before, evidence) { keeps_box(result.0, before.box) }
   }
 
+  claim every before in regions {
+    if stays(before, evidence) or is_ruled_out(before, evidence) { keeps_answer(result.0, before) }
+  }
+
   var settled = List<Region>(), boxes = List<List<Span>>()
   for at, before in regions {
     invariant every cell: List<Int> {
@@ -55,6 +69,10 @@ pub fn reopen(regions: [Region], evidence: [Measurement]) -> (List<Region>, List
 
     invariant every seen in regions[..at] {
       if stays(seen, evidence) { keeps_box(settled, seen.box) }
+    }
+
+    invariant every seen in regions[..at] {
+      if stays(seen, evidence) or is_ruled_out(seen, evidence) { keeps_answer(settled, seen) }
     }
 
     region = judged_again(before, evidence)
