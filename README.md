@@ -79,7 +79,8 @@ int main() {
 ```
 
 - **The limits are only as true as the model's bounds,** and only speak of the grid that you give. A `Limit` says when it reaches an end of that grid. If you round one, or a predicted bound, round it outward, as the example does with examples/rounding.hpp.
-- **A model fails by throwing.** The region is split, and any cell where it still fails stays in the limits.
+- **A model fails by throwing.** The region is split, and any cell where it still fails stays in the limits. Only those single cells are tallied as failures, and the same goes for broken bounds. So if the calls run out, a tally may show none even though the model failed every time. Try a new model on a grid of one cell, and read `region(0)`.
+- **Only `max_calls` ends a search early.** Throwing doesn't, and canceling the thread inside the model aborts the program.
 - **`max_calls` bounds the time and the memory.** If it runs out, the limits still hold but may be wider than they need be, and `tally().not_asked` isn't 0. With the example's model, 4 million calls took 2 s, and left 2 million regions of about 220 bytes each. Withholding a measurement makes a second set of regions, which is often larger.
 - **To show the reasons,** `paving.region(i)` has a region's ranges, its verdict, the model's bounds and the measurement that they missed. `paving.without("drag sled", predict, max_calls)` gives the regions with that measurement withheld.
 
@@ -96,10 +97,10 @@ These hold for any grid, any evidence and any model that returns. They stop at t
 - All of that holds for the paving that `without` returns. The withheld measurement excludes nothing there, and neither `without` nor `widenings` ever narrows the limits. Every region that the withheld measurement didn't exclude alone is still there, with the answer that it had.
 - `widenings` has a row for each measurement, in order, with the very limits and tally of the paving that `without` made for that measurement.
 - No search calls the model more than `max_calls` times. `widenings` makes one search for each measurement, gives each your `max_calls`, and makes no other call.
-- A problem is accepted just when its names, grid lines and measurements are as NOTES.md says.
+- A problem is accepted just when its names, grid lines and measurements are as NOTES.md says. `Unknown::evenly` accepts any finite range, lowest first, with one or more cells, and its lines begin and end exactly there.
 - The library doesn't panic on arguments that it accepts, though it can run out of memory.
 
-What these say of the model's calls and answers is proved of `ask`, a one-line function that calls the model. That `ask` passes each call on once and unchanged, and that nothing goes round it, is only tested.
+What these say of the model's calls and answers is proved of `ask`, a one-line function that calls the model. That `ask` is given your own model, that it passes each call on once and unchanged, and that nothing goes round it, are only tested.
 
 ## What's checked as it runs
 - The header refuses a negative `max_calls`, an empty model, a name that no measurement has and an index that no region has. The library refuses to withhold a position that has no measurement.
@@ -107,7 +108,8 @@ What these say of the model's calls and answers is proved of `ask`, a one-line f
 ## What's only tested
 - The C++ header, which carries values across, looks up names and a region's ranges, turns the model's exceptions into failures, and gives each search its own copy of the arguments. The proofs rely on those not changing during a call.
 - Where a region is cut, and the order of the search. With calls to spare, the verdicts and limits are compared with a plain version that looks at every cell.
-- The spacing of `Unknown::evenly`, and which fault a refusal names.
+- The spacing and order of the lines between `Unknown::evenly`'s ends, and which fault a refusal names.
+- That the model and its caller keep their rounding direction, and that a lack of memory doesn't abort the program.
 - The example's physics, against algebra and simulated accidents. Nothing checks that your own model's bounds are true.
 - The example's warnings and its rounding, which relies on a `printf` that follows the rounding direction, as glibc's does.
 

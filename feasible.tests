@@ -120,6 +120,12 @@ test "regions that the calls didn't reach count toward the limits" {
   expect paving.tally() == Tally { not_asked: 2, excluded: 1 }
 }
 
+test "a failure isn't tallied if the calls run out before it's narrowed to one cell" {
+  paving = Paving.new([unit_grid("x", 8)], [measured("x", 2.5, 3.5)], 7, _ => :failed([]))
+  expect ends_of(paving.limits()) == [(0.0, 8.0)]
+  expect paving.tally() == Tally { not_asked: 8 }
+}
+
 // Predicts x twice, as if two witnesses had seen it.
 fn two_witness_model(ranges: [Range]) -> Answer { :bounds([ranges[0], ranges[0]]) }
 

@@ -177,8 +177,8 @@ pub fn the_table_leaves_out_nothing_that_fits(
   (paving.limits(), widenings)
 }
 
-// A tally shows trouble just when there is some: a region that the model wasn't asked about, or
-// where it failed or gave broken bounds.
+// A tally shows trouble just when a region has some: the model wasn't asked about it, or failed on
+// it, or gave it broken bounds. A region that was split is gone, and so is any failure on it.
 pub proof fn a_tally_hides_no_trouble(paving: Paving) {
   claim (paving.tally().not_asked > 0) == any region in paving.regions() { region.answer is none }
   claim (paving.tally().model_failed > 0)
