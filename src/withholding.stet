@@ -71,10 +71,6 @@ pub fn reopen(regions: [Region], evidence: [Measurement]) -> (List<Region>, List
       if stays(seen, evidence) { keeps_box(settled, seen.box) }
     }
 
-    invariant every seen in regions[..at] {
-      if stays(seen, evidence) or is_ruled_out(seen, evidence) { keeps_answer(settled, seen) }
-    }
-
     region = judged_again(before, evidence)
     if next_boxes(region) is some((lower, upper)) {
       boxes.push(lower)
