@@ -94,7 +94,7 @@ These hold for any grid, any evidence and any model that returns. They stop at t
 - The limits hold every region that isn't excluded, including each undecided one, and each end is the end of such a region. They're absent only if every region is excluded.
 - A limit's flag for an end of the grid is set just when a region that isn't excluded has a cell at that end. So if it isn't set, and the model's bounds are true, no value at that end fits.
 - Each cell of the grid is in exactly one region, and no region has any other cell.
-- All of that holds for the paving that `without` returns. The withheld measurement excludes nothing there, and neither `without` nor `widenings` ever narrows the limits. Every region that the withheld measurement didn't exclude alone is still there, with the answer that it had.
+- All of that holds for the paving that `without` returns. The withheld measurement excludes nothing there, and neither `without` nor `widenings` ever narrows the limits. Each earlier region is still there, with the answer that it had, unless only the withheld measurement excluded it.
 - `widenings` has a row for each measurement, in order, with the very limits and tally of the paving that `without` made for that measurement.
 - No search calls the model more than `max_calls` times. `widenings` makes one search for each measurement, gives each your `max_calls`, and makes no other call.
 - A problem is accepted just when its names, grid lines and measurements are as NOTES.md says. `Unknown::evenly` accepts any finite range, lowest first, with one or more cells, and its lines begin and end exactly there.
