@@ -1,11 +1,7 @@
 # Notes
 
 ## Open questions
-- SPEC.md doesn't say whether a prediction that only touches a measurement misses it. Here ranges include both ends, so it doesn't, and the region is kept.
-- SPEC.md doesn't say what to make of an answer that's only partly broken, such as one NaN among good bounds. Here the whole answer counts as a failure of the model, and excludes nothing.
-- SPEC.md doesn't say when the splitting stops. Here it stops at one cell of the caller's grid, or when the caller's allowance of model calls is spent. The model can't stop a search, since whatever it throws counts as a failure, and canceling its thread aborts the program. Should a special exception end the search?
 - SPEC.md doesn't say whether a failure has to be reported once its region is split. Here it isn't, so a model that fails on every call may show only as "the calls ran out". The limits still hold. Should a paving also count the calls that failed, and keep the first message?
-- SPEC.md doesn't say whether withholding should finish what the first search's calls didn't reach. Here it doesn't, since the limits could then narrow. So after a search that was cut short, a measurement can seem to make no difference when it does. Each such row's tally shows that the calls ran out.
 
 ## Rules that must always hold
 1. A speed that fits the evidence is never left outside the reported limits, as long as my model's bounds are true. The same goes for each widening, and the evidence that it keeps.
@@ -19,6 +15,9 @@
 9. A tally, the kind of an undecided region and the flags for the grid's ends are true of the regions behind them. A widening's are those of its own search.
 
 ## Other rules
+- Ranges include both ends, so a prediction that only touches a measurement doesn't miss it.
+- One broken bound voids the whole answer, which then excludes nothing.
+- Splitting stops at a single cell, or when the allowance of calls is spent. Nothing that the model throws ends a search.
 - A region is split across the unknown that has the most cells in it, the first of them on a tie. The search goes breadth first, so a shortage of calls is spread over the whole grid.
 - Neighboring regions share a grid line, so the ranges that the model sees for them have that one value in common. Their cells never overlap.
 - Grid lines may be uneven, and two may be equal, which fixes an unknown at one value. There have to be two or more, finite and in order.
@@ -26,6 +25,6 @@
 - A measurement or a predicted bound may be infinite at either end, but has to hold some real number.
 - Names are UTF-8. They can't be blank, and can't repeat among the unknowns or among the measurements.
 - A region that misses several measurements names the first.
-- Withholding only explores again what that measurement alone excluded.
+- Withholding only explores again what that measurement alone excluded. It doesn't finish a search that was cut short, since the limits could then narrow.
 - The model runs on its caller's thread, in the rounding direction that the caller had set, even for the SSE unit alone. The caller has that direction again afterward. Floating-point traps and flushing to zero are off while the model runs.
 - The example rounds a number's exact binary value, so an upper limit a hair above 1.55 prints as 1.56. Its "Excluded" line rounds the predicted bounds outward, and the region inward, except that a range too narrow for that is shown unrounded.

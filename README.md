@@ -82,6 +82,7 @@ int main() {
 - **A model fails by throwing.** The region is split, and any cell where it still fails stays in the limits. Only those single cells are tallied as failures, and the same goes for broken bounds. So if the calls run out, a tally may show none even though the model failed every time. Try a new model on a grid of one cell, and read `region(0)`.
 - **Only `max_calls` ends a search early.** Throwing doesn't, and canceling the thread inside the model aborts the program.
 - **`max_calls` bounds the time and the memory.** If it runs out, the limits still hold but may be wider than they need be, and `tally().not_asked` isn't 0. With the example's model, 4 million calls took 2 s, and left 2 million regions of about 220 bytes each. Withholding a measurement makes a second set of regions, which is often larger.
+- **Withholding doesn't finish a search that was cut short.** What the first search's calls didn't reach stays in every row's limits, so a measurement can then seem to make no difference when it does. Before you say that one doesn't matter, check that `not_asked` is 0 in its row's tally.
 - **To show the reasons,** `paving.region(i)` has a region's ranges, its verdict, the model's bounds and the measurement that they missed. `paving.without("drag sled", predict, max_calls)` gives the regions with that measurement withheld.
 
 ## What's proved

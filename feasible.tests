@@ -192,6 +192,16 @@ test "more calls while withholding don't narrow limits that a few calls left wid
   expect widened_ends(paving, 100) == [[(0.0, 8.0)], [(0.0, 8.0)]]
 }
 
+test "after a search that was cut short, a measurement that matters can seem not to" {
+  finished = pave_for_witnesses((2.5, 3.5), (2.5, 6.5))
+  expect ends_of(finished.limits()) == [(2.0, 4.0)]
+  expect widened_ends(finished, 100)[0] == [(2.0, 7.0)]
+
+  cut_short = pave_for_witnesses((2.5, 3.5), (2.5, 6.5), max_calls: 3)
+  row = cut_short.widenings(100, two_witness_model)[0]
+  expect row.limits == cut_short.limits() and row.tally.not_asked == 2
+}
+
 test "with every measurement withheld, the whole grid is consistent" {
   first = pave_for_witnesses((2.5, 6.5), (4.5, 10.5)).without(0, 100, two_witness_model)
   second = first.without(1, 100, two_witness_model)
