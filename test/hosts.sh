@@ -37,3 +37,36 @@ all the evidence: 18.75 to 21.5 m/s
 without skid marks: 5 to 45 m/s, or beyond the grid
 without drag sled: 12.75 to 24.75 m/s
 END
+
+# Runs a copy of the example in which one file has been edited by a sed script.
+run_edited() {
+  cp examples/*pp $out
+  sed "$2" "examples/$1" >"$out/$1"
+  run $out/accident.cpp >$out/edited.txt
+}
+
+# Prints the notes at the end of each row of that copy's table.
+notes() {
+  sed -n '2,/^\*/p' $out/edited.txt | sed '$d; s/^[^(]*//'
+}
+
+# The report tells of a model that fails, even though the calls run out. Here it lacks a bound for
+# a fifth measurement. Withholding then finds nothing to reopen, and makes no call.
+run_edited skid.hpp 's/{"drag sled", {0.65, 0.75}},/& {"camera", {60, 80}},/'
+notes >$out/notes.txt
+diff - $out/notes.txt <<'END'
+(the calls ran out)  (failed calls: 1000000; first: the model returned 4 bounds for 5 measurements)
+(the calls ran out)
+(the calls ran out)
+(the calls ran out)
+(the calls ran out)
+(the calls ran out)
+END
+
+# Here the speeds begin at 0, where the formulas throw.
+run_edited accident.cpp "s/30, 130, 400/0, 130, 520/; s/1'000'000/20'000/"
+notes >$out/notes.txt
+head -n 1 $out/notes.txt >$out/first.txt
+diff - $out/first.txt <<'END'
+(the calls ran out)  (failed calls: 14316; first: the formulas only hold for positive values)
+END
