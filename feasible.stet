@@ -4,10 +4,14 @@
 must not panic
 
 import ./src/evidence { Answer, Measurement }
+import ./src/failures { Calls, FailedCalls }
 import ./src/grid { Unknown, are_ranges_of, is_grid_cell, is_ruled, whole_box }
 import ./src/problem { BadProblem, check_problem, is_good_problem }
 import ./src/range { Range }
-import ./src/search { Calls, Region, ask, explore, is_kept, is_settled, regions_at }
+import ./src/search {
+  Region, are_all_counted, ask, explore, has_model_always_worked, is_first_earliest, is_kept,
+  is_settled, regions_at,
+}
 import ./src/summary { Limit, Tally, are_limits_of, encloses, is_tally_of, limits_of, tally_of }
 import ./src/withholding {
   is_ruled_out, is_withheld_from, keeps_answer, keeps_box, reopen, stays, withhold,
@@ -19,6 +23,7 @@ pub type Paving {
   evidence: List<Measurement>,
   regions: List<Region>,
   model_calls: Calls,
+  failed_calls: FailedCalls,
 }
   claim every unknown in @unknowns { is_ruled(unknown) }
   // Each cell of the grid is in exactly one region, and no region has any other cell.
@@ -43,6 +48,15 @@ export fn Paving.new(
   claim ask.calls.size <= max_calls
   claim if succeeds { ask.calls.size == result.model_calls() }
 
+  // Every call that fails is accounted for, whatever then becomes of its region.
+  claim if succeeds { are_all_counted(result.failed_calls(), evidence) }
+  claim if succeeds { is_first_earliest(result.failed_calls(), evidence) }
+
+  // A model that needs mending never seems sound, and a sound one is never blamed.
+  claim if succeeds {
+    (result.failed_calls().first is none) == has_model_always_worked(evidence)
+  }
+
   // A region's answer is one that the model gave for that region's own ranges, and it only lacks
   // one if the calls ran out.
   claim if succeeds {
@@ -59,7 +73,13 @@ export fn Paving.new(
 
   check_problem(unknowns, evidence)
   findings = explore([whole_box(unknowns)], unknowns, evidence, max_calls, model)
-  Paving { unknowns, evidence, regions: take findings.regions, model_calls: findings.model_calls }
+  Paving {
+    unknowns,
+    evidence,
+    regions: take findings.regions,
+    model_calls: findings.model_calls,
+    failed_calls: take findings.failed_calls,
+  }
 }
 
 export fn Paving.unknowns(self) -> [Unknown] { @unknowns }
@@ -68,6 +88,9 @@ export fn Paving.regions(self) -> [Region] { @regions }
 
 // How often the model was called to make this paving.
 export fn Paving.model_calls(self) -> Calls { @model_calls }
+
+// Which of those calls failed, including any whose region was then split.
+export fn Paving.failed_calls(self) -> FailedCalls { @failed_calls }
 
 export fn Paving.tally(self) -> Tally {
   claim is_tally_of(result, @regions)
@@ -99,6 +122,11 @@ export fn Paving.without(
   claim is_withheld_from(result.evidence, @evidence, withheld)
   claim ask.calls.size == result.model_calls() and result.model_calls() <= max_calls
   claim every region in result.regions { region.verdict != :excluded(withheld) }
+
+  // The failed calls are as in Paving.new, and are only those of this search.
+  claim are_all_counted(result.failed_calls(), @evidence)
+  claim is_first_earliest(result.failed_calls(), @evidence)
+  claim (result.failed_calls().first is none) == has_model_always_worked(@evidence)
 
   // No region that counted toward the limits is lost, so they never narrow.
   claim every before in @regions {
@@ -141,11 +169,12 @@ export fn Paving.without(
     evidence,
     regions: unchanged + findings.regions,
     model_calls: findings.model_calls,
+    failed_calls: findings.failed_calls,
   }
 }
 
 // What's left of the limits when one measurement is withheld.
-pub data Widening { limits: List<Limit>?, tally: Tally }
+pub data Widening { limits: List<Limit>?, tally: Tally, failed_calls: FailedCalls }
 
 // Withholds each measurement in turn, with at most max_calls more calls of the model for each.
 export fn Paving.widenings(self, max_calls: Calls, model: fn([Range]) -> Answer) -> List<Widening> {
@@ -158,18 +187,20 @@ export fn Paving.widenings(self, max_calls: Calls, model: fn([Range]) -> Answer)
   claim never uses ask except [Paving.without]
   claim if succeeds { ask.calls.size <= @evidence.size * max_calls }
 
-  // Each row has the limits and the tally of this paving without that row's own measurement.
+  // Each row has the limits, the tally and the failed calls of this paving without that row's own
+  // measurement.
   claim every at, widening in result {
     any Paving.without(first, withheld, _, _) returned rest {
       identical(first, self)
         and withheld == at
         and identical(widening.limits, rest.limits())
         and widening.tally == rest.tally()
+        and identical(widening.failed_calls, rest.failed_calls())
     }
   }
 
   List.filled_by(@evidence.size, withheld => {
     paving = @without(withheld, max_calls, model)
-    Widening { limits: paving.limits(), tally: paving.tally() }
+    Widening { limits: paving.limits(), tally: paving.tally(), failed_calls: paving.failed_calls() }
   })
 }

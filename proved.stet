@@ -2,10 +2,11 @@
 
 import ./feasible { Paving, Widening }
 import ./src/evidence { Answer, Measurement, is_usable }
+import ./src/failures { Calls }
 import ./src/grid { Span, Unknown, are_ranges_of, holds, is_grid_cell }
 import ./src/problem { is_good_problem }
 import ./src/range { Range }
-import ./src/search { Calls, ask, is_kept }
+import ./src/search { ask, is_kept }
 import ./src/summary { Limit }
 import ./src/withholding { is_withheld_from }
 

@@ -1,14 +1,14 @@
 // Splits boxes and asks the model about them, until each is decided or is a single cell.
 
-import ./evidence { Answer, Measurement, Verdict, is_justified, judge }
+import ./evidence { Answer, Measurement, Verdict, is_justified, is_usable, judge }
+import ./failures { Calls, FailedCalls, is_broken, is_fault_of, is_thrown }
 import ./grid { Span, Unknown, are_ranges_of, halves, holds, is_on_grid, is_one_cell, ranges_of }
 import ./range { Range }
 
 // A box of the grid, with the model's answer for that very box, if it was asked.
 pub data Region { box: List<Span>, answer: Answer?, verdict: Verdict }
 
-pub type Calls = Int where it >= 0
-pub data Findings { regions: List<Region>, model_calls: Calls }
+pub data Findings { regions: List<Region>, model_calls: Calls, failed_calls: FailedCalls }
 
 pub spec fn regions_at(cell: [Int], regions: [Region]) -> Int {
   regions.count(region => holds(region.box, cell))
@@ -29,6 +29,30 @@ pub spec fn is_settled(region: Region, unknowns: [Unknown], evidence: [Measureme
 
 // Every call of the model goes through here, so that claims can name those calls.
 pub fn ask(ranges: [Range], model: fn([Range]) -> Answer) -> Answer { model(ranges) }
+
+// Whether each call so far that failed is counted once, under its own kind, and no other call is.
+pub spec fn are_all_counted(failed: FailedCalls, evidence: [Measurement]) -> Bool {
+  failed.threw == ask.calls.count(call => is_thrown(call.result))
+    and failed.bad_bounds == ask.calls.count(call => is_broken(call.result, evidence))
+}
+
+// Whether the first failure describes the failed call that all the others came after.
+pub spec fn is_first_earliest(failed: FailedCalls, evidence: [Measurement]) -> Bool {
+  after ask(ranges, _) returned answer {
+    later = ask.calls.count(call => is_thrown(call.result) or is_broken(call.result, evidence))
+    if (is_thrown(answer) or is_broken(answer, evidence))
+        and later == failed.threw + failed.bad_bounds - 1 {
+      failed.first is some(first)
+        and identical(first.ranges, ranges)
+        and is_fault_of(first.fault, answer, evidence)
+    }
+  }
+}
+
+// Whether each call so far gave bounds that can be used.
+pub spec fn has_model_always_worked(evidence: [Measurement]) -> Bool {
+  every ask(_, _) returned answer { answer is :bounds(bounds) and is_usable(bounds, evidence) }
+}
 
 // Returns the two boxes to ask about in the region's place, or none if it stays as it is.
 pub fn next_boxes(region: Region) -> (List<Span>, List<Span>)? {
@@ -63,6 +87,9 @@ pub fn explore(
   }
 
   claim ask.calls.size == result.model_calls and result.model_calls <= max_calls
+  claim are_all_counted(result.failed_calls, evidence)
+  claim is_first_earliest(result.failed_calls, evidence)
+  claim (result.failed_calls.first is none) == has_model_always_worked(evidence)
 
   var open = Deque.of(copy boxes), regions = List<Region>(), model_calls: Calls = 0
   while open.pop_front() is some(box) {
@@ -89,5 +116,5 @@ pub fn explore(
     }
   }
 
-  Findings { regions, model_calls }
+  Findings { regions, model_calls, failed_calls: FailedCalls {} }
 }

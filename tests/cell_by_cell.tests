@@ -190,6 +190,11 @@ test "with any allowances, widenings makes just the calls and the rows that with
   })
 
   rests = List.filled_by(3, at => paving.without(at, more_calls, ranges => case.predict(ranges)))
-  expect widenings == rests.map(rest => Widening { limits: rest.limits(), tally: rest.tally() })
+  expect widenings == rests.map(rest => Widening {
+    limits: rest.limits(),
+    tally: rest.tally(),
+    failed_calls: rest.failed_calls(),
+  })
+
   expect calls == rests.sum(rest => rest.model_calls()) and calls <= 3 * more_calls
 }

@@ -1,0 +1,46 @@
+// Keeps account of the model's calls that fail. The regions can't, since one that's split is gone.
+
+import ./evidence { Answer, Measurement, is_usable }
+import ./range { Range }
+
+pub type Calls = Int where it >= 0
+
+// What was wrong with one answer of the model. All but the first case are broken bounds.
+pub type Fault =
+  // The model said that it failed, in these words.
+  | threw(List<u8>)
+  | wrong_count(BoundCount)
+  // The name of the first measurement whose bound holds no real number.
+  | broken_bound(Text)
+
+pub data BoundCount { returned: Size, wanted: Size }
+
+// A call that threw or gave broken bounds, with the ranges that the model was given.
+pub data FailedCall { ranges: List<Range>, fault: Fault }
+
+// How many of one search's calls failed in each way, and the earliest that failed in either.
+pub data FailedCalls { threw: Calls = 0, bad_bounds: Calls = 0, first: FailedCall? = none }
+
+pub spec fn is_thrown(answer: Answer?) -> Bool { answer is some(:failed(_)) }
+
+pub spec fn is_broken(answer: Answer?, evidence: [Measurement]) -> Bool {
+  answer is some(:bounds(bounds)) and not is_usable(bounds, evidence)
+}
+
+// Whether that's the fault to find with the answer.
+pub spec fn is_fault_of(fault: Fault, answer: Answer?, evidence: [Measurement]) -> Bool {
+  match fault {
+    :threw(message) => answer is some(:failed(words)) and message == words
+    :wrong_count(count) => answer is some(:bounds(bounds))
+      and count.returned == bounds.size
+      and count.wanted == evidence.size
+      and count.returned != count.wanted
+    :broken_bound(name) => answer is some(:bounds(bounds))
+      and bounds.size == evidence.size
+      and any at in 0..bounds.size {
+        name == evidence[at].name
+          and not bounds[at].is_valid()
+          and every earlier in 0..at { bounds[earlier].is_valid() }
+      }
+  }
+}
