@@ -175,6 +175,14 @@ pub fn the_table_leaves_out_nothing_that_fits(
     }
   }
 
+  prove every withheld, widening in widenings {
+    if is_possible
+        and has_model_been_true_at(point, outcomes)
+        and fits_all_but(withheld, outcomes, evidence) {
+      takes_in(widening.limits, point, unknowns)
+    }
+  }
+
   (paving.limits(), widenings)
 }
 

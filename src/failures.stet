@@ -44,3 +44,26 @@ pub spec fn is_fault_of(fault: Fault, answer: Answer?, evidence: [Measurement]) 
       }
   }
 }
+
+// Returns none if the answer can be used.
+fn fault_of(answer: Answer, evidence: [Measurement]) -> Fault? {
+  claim (result is not none) == (is_thrown(answer) or is_broken(answer, evidence))
+  claim if result is some(fault) { is_fault_of(fault, answer, evidence) }
+
+  match answer {
+    :failed(message) => :threw(message)
+    :bounds(bounds) if bounds.size != evidence.size =>
+      :wrong_count(BoundCount { returned: bounds.size, wanted: evidence.size })
+    :bounds(bounds) =>
+      :broken_bound(evidence[try bounds.find_where(bound => not bound.is_valid())].name)
+  }
+}
+
+// Takes account of one more call, if it failed.
+pub fn FailedCalls.note(edit self, ranges: [Range], answer: Answer, evidence: [Measurement]) {
+  proved require @threw + @bad_bounds < Int.max_value()
+
+  fault = fault_of(answer, evidence) else return
+  if fault is :threw(_) { @threw += 1 } else { @bad_bounds += 1 }
+  if @first is none { @first = FailedCall { ranges, fault } }
+}

@@ -92,6 +92,7 @@ pub fn explore(
   claim (result.failed_calls.first is none) == has_model_always_worked(evidence)
 
   var open = Deque.of(copy boxes), regions = List<Region>(), model_calls: Calls = 0
+  var failed_calls = FailedCalls {}
   while open.pop_front() is some(box) {
     decreases (max_calls - model_calls, open.size)
     invariant every cell: List<Int> {
@@ -99,11 +100,20 @@ pub fn explore(
     }
 
     invariant every waiting in open.items() { is_on_grid(waiting, unknowns) }
+    invariant ask.calls.size == model_calls and model_calls <= max_calls
+    invariant failed_calls.threw + failed_calls.bad_bounds <= model_calls
+    invariant are_all_counted(failed_calls, evidence)
+    invariant (failed_calls.first is none) == (failed_calls.threw + failed_calls.bad_bounds == 0)
+    invariant (failed_calls.first is none) == has_model_always_worked(evidence)
+    invariant is_first_earliest(failed_calls, evidence)
 
     var answer: Answer? = none
     if model_calls < max_calls {
       model_calls += 1
-      answer = ask(ranges_of(box, unknowns), model)
+      ranges = ranges_of(box, unknowns)
+      given = ask(ranges, model)
+      failed_calls.note(ranges, given, evidence)
+      answer = given
     }
 
     verdict = judge(answer, evidence)
@@ -116,5 +126,5 @@ pub fn explore(
     }
   }
 
-  Findings { regions, model_calls, failed_calls: FailedCalls {} }
+  Findings { regions, model_calls, failed_calls }
 }

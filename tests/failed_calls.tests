@@ -6,6 +6,7 @@ import ../src/evidence { Answer, Measurement }
 import ../src/failures { BoundCount, FailedCall, FailedCalls, Fault }
 import ../src/grid { Unknown }
 import ../src/range { Range }
+import ../src/summary { Tally }
 
 type Position = Int where 0 <= it <= 2
 type Allowance = Int where 0 <= it <= 60
@@ -71,4 +72,87 @@ test "each search accounts for just the calls of its own that failed" (
 
   rest = paving.without(each(0..3), more_calls, ranges => second.answer(ranges))
   expect rest.failed_calls() == second.account()
+}
+
+// The rest are examples, with one unknown whose eight cells run from 0 to 8.
+fn pave_speed(model: fn([Range]) -> Answer, max_calls: Size = 100) -> Paving {
+  speed = Unknown { name: "speed", lines: List.filled_by(9, at => F64(at)) }
+  marks = Measurement { name: "marks", range: between(2.5, 3.5) }
+  camera = Measurement { name: "camera", range: between(0.5, 7.5) }
+  Paving.new([speed], [marks, camera], max_calls, model)
+}
+
+fn between(low: F64, high: F64) -> Range { Range { low, high } }
+fn speed_limits(paving: Paving) -> Range? { paving.limits().map(limits => limits[0].range) }
+fn speed_as_both(ranges: [Range]) -> Answer { :bounds([ranges[0], ranges[0]]) }
+fn throwing(message: Str) -> Answer { :failed(copy message.bytes) }
+
+fn thrown_at(speed: Range, message: Str) -> FailedCall {
+  FailedCall { ranges: [speed], fault: :threw(copy message.bytes) }
+}
+
+fn model_with_no_data(_ranges: [Range]) -> Answer { throwing("no data") }
+
+test "failed calls are counted even if the calls run out" {
+  paving = pave_speed(model_with_no_data, 3)
+  expect paving.failed_calls()
+    == FailedCalls { threw: 3, first: thrown_at(between(0.0, 8.0), "no data") }
+  expect paving.tally() == Tally { not_asked: 4 } and speed_limits(paving) == between(0.0, 8.0)
+  expect paving.widenings(100, model_with_no_data).map(row => row.failed_calls)
+    == [FailedCalls {}, FailedCalls {}]
+}
+
+test "it's calls that are counted, and not regions" {
+  paving = pave_speed(model_with_no_data)
+  expect paving.failed_calls().threw == 15 and paving.tally().model_failed == 8
+  expect pave_speed(model_with_no_data, 0).failed_calls() == FailedCalls {}
+}
+
+test "a failed call counts even if its region's parts are all decided" {
+  paving = pave_speed(ranges => {
+    if ranges[0].high - ranges[0].low > 2.0 { throwing("too wide") } else { speed_as_both(ranges) }
+  })
+
+  expect paving.model_calls() == 9
+  expect paving.failed_calls()
+    == FailedCalls { threw: 3, first: thrown_at(between(0.0, 8.0), "too wide") }
+  expect paving.tally().model_failed == 0 and speed_limits(paving) == between(2.0, 4.0)
+}
+
+test "the two kinds are counted apart, and the first may be of either" {
+  paving = pave_speed(ranges => {
+    if ranges[0] == between(0.0, 8.0) { return :bounds([ranges[0], between(8.0, 0.0)]) }
+    if ranges[0] == between(0.0, 4.0) { throwing("too slow") } else { speed_as_both(ranges) }
+  })
+
+  first = FailedCall { ranges: [between(0.0, 8.0)], fault: :broken_bound("camera") }
+  expect paving.failed_calls() == FailedCalls { threw: 1, bad_bounds: 1, first }
+  expect paving.model_calls() == 7 and speed_limits(paving) == between(2.0, 4.0)
+}
+
+fn model_with_short_table(ranges: [Range]) -> Answer {
+  if ranges[0] == between(7.0, 8.0) { throwing("off the table") } else { speed_as_both(ranges) }
+}
+
+test "a failure that only withholding meets belongs to that search and its row" {
+  paving = pave_speed(model_with_short_table)
+  expect paving.model_calls() == 7 and paving.failed_calls() == FailedCalls {}
+
+  once = FailedCalls { threw: 1, first: thrown_at(between(7.0, 8.0), "off the table") }
+  without_marks = paving.without(0, 100, model_with_short_table)
+  expect without_marks.model_calls() == 6 and without_marks.failed_calls() == once
+
+  without_camera = paving.without(1, 100, model_with_short_table)
+  expect without_camera.model_calls() == 0 and without_camera.failed_calls() == FailedCalls {}
+
+  expect paving.widenings(100, model_with_short_table).map(row => row.failed_calls)
+    == [once, FailedCalls {}]
+  expect paving.failed_calls() == FailedCalls {}
+}
+
+test "a failed answer that withholding reuses isn't counted again" {
+  without_marks = pave_speed(model_with_short_table).without(0, 100, model_with_short_table)
+  rest = without_marks.without(1, 100, model_with_short_table)
+  expect rest.model_calls() == 0 and rest.failed_calls() == FailedCalls {}
+  expect rest.tally().model_failed == 1
 }
