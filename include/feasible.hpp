@@ -70,11 +70,29 @@ struct Limit {
 // A Limit for each unknown, or nothing if no part of the grid fits the evidence.
 using Limits = std::optional<std::vector<Limit>>;
 
+// The two ways in which a call of the model can fail.
+enum class Fault { threw, bad_bounds };
+
+struct FailedCall {
+  Fault fault;
+  std::vector<Range> ranges;  // what the model was given
+  std::string reason;         // the message of what it threw, or what was wrong with its bounds
+};
+
+// How many of one search's own calls failed in each way, and the earliest that failed in either. A
+// call counts even if its region was then split, so a Tally may show none of these.
+struct FailedCalls {
+  std::int64_t threw;
+  std::int64_t bad_bounds;
+  std::optional<FailedCall> first;
+};
+
 // What's left of the limits when one measurement is withheld.
 struct Widening {
   std::string withheld;
   Limits limits;
   Tally tally;
+  FailedCalls failed_calls;
 };
 
 // All but the first two are kinds of undecided region.
@@ -206,6 +224,18 @@ inline Verdict to_verdict(feasible_Verdict verdict) {
   throw std::logic_error("the library has a verdict that this header lacks");
 }
 
+inline FailedCalls to_failed_calls(const feasible_FailedCalls &found) {
+  if (!found.first.is_some) return {found.threw, found.bad_bounds, std::nullopt};
+
+  const feasible_FailedCall &call = found.first.value;
+  Heap heap;
+  auto reason = heap.call<feasible_U8List>(feasible_try_Fault_reason, &call.fault);
+  FailedCall first{call.fault.kind == feasible_Fault_threw ? Fault::threw : Fault::bad_bounds,
+                   {call.ranges.data, call.ranges.data + call.ranges.size},
+                   {reason.data, reason.data + reason.size}};
+  return {found.threw, found.bad_bounds, std::move(first)};
+}
+
 inline std::int64_t checked_calls(std::int64_t max_calls) {
   if (max_calls < 0) throw std::invalid_argument("max_calls is negative");
   return max_calls;
@@ -266,6 +296,13 @@ class Paving {
   Tally tally() const { return feasible_Paving_tally(&handle_); }
   std::int64_t model_calls() const { return feasible_Paving_model_calls(&handle_); }
 
+  // Which of those calls failed. A paving from `without` starts again from none.
+  FailedCalls failed_calls() const {
+    detail::Heap heap;
+    return detail::to_failed_calls(
+        heap.call<feasible_FailedCalls>(feasible_try_Paving_failed_calls, &handle_));
+  }
+
   std::size_t region_count() const { return feasible_Paving_regions(&handle_).size; }
 
   Region region(std::size_t index) const {
@@ -303,7 +340,8 @@ class Paving {
     std::vector<Widening> widenings;
     for (std::size_t at = 0; at < found.size; at++) {
       const feasible_Widening &widening = found.data[at];
-      widenings.push_back({first.name_at(at), first.named(widening.limits), widening.tally});
+      widenings.push_back({first.name_at(at), first.named(widening.limits), widening.tally,
+                           detail::to_failed_calls(widening.failed_calls)});
     }
     return widenings;
   }

@@ -15,6 +15,21 @@ pub type Fault =
 
 pub data BoundCount { returned: Size, wanted: Size }
 
+// Says what was wrong. It's bytes, since the model's own words needn't be UTF-8.
+export fn Fault.reason(self) -> List<u8> {
+  claim if self is :threw(message) { result == message }
+
+  match self {
+    :threw(message) => message
+    :wrong_count(count) => {
+      returned = count.returned.with_noun("bound", "bounds")
+      wanted = count.wanted.with_noun("measurement", "measurements")
+      "the model returned {returned} for {wanted}".into_bytes()
+    }
+    :broken_bound(name) => "the model's bound for \"{name}\" holds no number".into_bytes()
+  }
+}
+
 // A call that threw or gave broken bounds, with the ranges that the model was given.
 pub data FailedCall { ranges: List<Range>, fault: Fault }
 

@@ -88,6 +88,22 @@ static void simulated_accidents_agree_with_the_regions(std::int64_t max_calls) {
   CHECK(fitting > 0 && limits[1].reaches_grid_low);
 }
 
+static void a_forgotten_bound_fails_every_call() {
+  std::vector<Measurement> evidence = skid::evidence;
+  evidence.push_back({"camera", {60, 80}});
+  Paving paving({Unknown::evenly("speed", 30, 130, 400), Unknown::evenly("friction", 0.3, 1.0, 280),
+                 Unknown::evenly("reaction", 0.5, 2.5, 200)},
+                evidence, skid::predict, 1'000'000);
+  FailedCalls failed = paving.failed_calls();
+  CHECK(failed.threw == 0 && failed.bad_bounds == 1'000'000);
+
+  FailedCall first = failed.first.value();
+  CHECK(first.fault == Fault::bad_bounds && first.ranges.size() == 3);
+  CHECK(is_range(first.ranges[0], 30, 130) && is_range(first.ranges[1], 0.3, 1.0) &&
+        is_range(first.ranges[2], 0.5, 2.5));
+  CHECK(first.reason == "the model returned 4 bounds for 5 measurements");
+}
+
 static void printed_numbers_err_on_the_side_that_was_asked_for() {
   CHECK(rounded_down("%.1f", 18.3024) == "18.3" && rounded_up("%.1f", 18.3024) == "18.4");
   CHECK(rounded_down("%.1f", 3.59) == "3.5" && rounded_up("%.1f", 3.59) == "3.6");
@@ -175,4 +191,5 @@ int main() {
   a_fine_grid_hugs_the_exact_speeds();
   simulated_accidents_agree_with_the_regions(2000);
   simulated_accidents_agree_with_the_regions(INT64_MAX);
+  a_forgotten_bound_fails_every_call();
 }

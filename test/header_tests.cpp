@@ -111,6 +111,8 @@ static void a_model_may_fail_just_as_memory_runs_out() {
   allocations_left = -1;
   CHECK(paving.tally().model_failed == 8);
   CHECK(paving.region(0).failure == "there was no memory to keep the model's message");
+  CHECK(paving.failed_calls().threw == 15);
+  CHECK(paving.failed_calls().first.value().reason == paving.region(0).failure);
 }
 
 // Returns the one region that has the cell.
@@ -198,6 +200,65 @@ static void a_widening_shows_a_failure_that_only_its_own_search_met() {
   CHECK(is_range(limit.range, 4, 16) && !limit.reaches_grid_low && limit.reaches_grid_high);
 }
 
+static bool has_counts(const FailedCalls &failed, std::int64_t threw, std::int64_t bad_bounds) {
+  return failed.threw == threw && failed.bad_bounds == bad_bounds &&
+         failed.first.has_value() == (threw + bad_bounds > 0);
+}
+
+static bool is_first(const FailedCalls &failed, Fault fault, Range speed, std::string_view reason) {
+  const FailedCall &first = failed.first.value();
+  return first.fault == fault && first.reason == reason && first.ranges.size() == 1 &&
+         is_range(first.ranges[0], speed.low, speed.high);
+}
+
+static Paving pave_speed(const Model &model, std::int64_t calls = 100) {
+  return Paving({Unknown::evenly("speed", 0, 8, 8)},
+                {{"marks", {2.5, 3.5}}, {"camera", {0.5, 7.5}}}, model, calls);
+}
+
+static void a_call_that_threw_has_the_message_that_its_region_would() {
+  auto check = [](auto thrown, std::string_view reason) {
+    Model model = [&](Ranges) -> std::vector<Range> { throw thrown; };
+    FailedCalls failed = pave_speed(model, 3).failed_calls();
+    CHECK(has_counts(failed, 3, 0) && is_first(failed, Fault::threw, {0, 8}, reason));
+    CHECK(pave_speed(model).region(0).failure == reason);
+    CHECK(has_counts(pave_speed(model, 0).failed_calls(), 0, 0));
+  };
+  for (const char *message : {"no data", "", "not UTF-8: \xff"}) {
+    check(std::domain_error(message), message);
+  }
+  check(42, "the model threw something that isn't a std::exception");
+}
+
+static void a_call_with_broken_bounds_says_what_was_wrong_with_them() {
+  auto check = [](std::vector<Range> bounds, std::string_view reason) {
+    FailedCalls failed = pave_speed([&](Ranges ranges) {
+      if (is_range(ranges[0], 0, 4)) throw std::domain_error("too slow");
+      return is_range(ranges[0], 0, 8) ? bounds : two_witness_model(ranges);
+    }).failed_calls();
+    CHECK(has_counts(failed, 1, 1) && is_first(failed, Fault::bad_bounds, {0, 8}, reason));
+  };
+  check({{0, 8}, {8, 0}}, "the model's bound for \"camera\" holds no number");
+  check({{NAN, 8}, {8, 0}}, "the model's bound for \"marks\" holds no number");
+  check({}, "the model returned 0 bounds for 2 measurements");
+  check({{8, 0}}, "the model returned 1 bound for 2 measurements");
+  check({{0, 8}, {0, 8}, {0, 8}}, "the model returned 3 bounds for 2 measurements");
+}
+
+static void a_row_has_the_failed_calls_of_the_paving_behind_it() {
+  Model model = [](Ranges ranges) {
+    if (is_range(ranges[0], 7, 8)) throw std::domain_error("off the table");
+    return two_witness_model(ranges);
+  };
+  Paving paving = pave_speed(model), rest = paving.without("marks", model, 100);
+  std::vector<Widening> widenings = paving.widenings(model, 100);
+  for (const FailedCalls &failed : {rest.failed_calls(), widenings[0].failed_calls}) {
+    CHECK(has_counts(failed, 1, 0) && is_first(failed, Fault::threw, {7, 8}, "off the table"));
+  }
+  CHECK(has_counts(widenings[1].failed_calls, 0, 0) && has_counts(paving.failed_calls(), 0, 0));
+  CHECK(has_counts(rest.without("camera", model, 100).failed_calls(), 0, 0));
+}
+
 static void every_search_keeps_its_callers_rounding_for_the_model_and_afterward() {
   under_every_rounding([] {
     const std::vector<bool> callers = observed_rounding();
@@ -245,6 +306,7 @@ static void a_lack_of_memory_throws_or_leaves_limits_that_hold() {
       CHECK(holds(earlier.without("ann", patchy_model, 100).limits(), 4.5, 10.5));
       CHECK(holds(earlier.widenings(patchy_model, 100)[1].limits, 2.5, 6.5));
       CHECK(region_at(paving, 15).failure == "the formulas don't hold at such a speed");
+      CHECK(paving.failed_calls().first.value().reason == region_at(paving, 15).failure);
     } catch (const std::bad_alloc &) {
       CHECK(allocations_left == 0);
     }
@@ -310,6 +372,23 @@ static void each_search_answers_for_its_arguments_as_they_were() {
   CHECK(widenings[1].withheld == "bo" && are_witness_limits(widenings[1].limits, 2, 7));
 }
 
+static void threads_may_share_a_paving_whose_model_failed() {
+  const Model model = [](Ranges ranges) {
+    if (ranges[0].low == 7) throw std::domain_error("off the table");
+    return is_range(ranges[0], 0, 8) ? std::vector<Range>() : two_witness_model(ranges);
+  };
+  const Paving paving = pave_speed(model);
+  std::vector<std::jthread> threads;
+  for (int i = 0; i < 4; i++) {
+    threads.emplace_back([&] {
+      for (int round = 0; round < 200; round++) {
+        CHECK(has_counts(paving.widenings(model, 100)[0].failed_calls, 1, 0));
+        CHECK(has_counts(paving.failed_calls(), 0, 1));
+      }
+    });
+  }
+}
+
 static void a_copy_outlives_its_original() {
   std::optional<Paving> original = pave_x({2.5, 6.5});
   Paving copy = std::move(*original);
@@ -346,12 +425,16 @@ int main() {
   widenings_name_what_was_withheld();
   each_search_gets_the_allowance_that_was_given();
   a_widening_shows_a_failure_that_only_its_own_search_met();
+  a_call_that_threw_has_the_message_that_its_region_would();
+  a_call_with_broken_bounds_says_what_was_wrong_with_them();
+  a_row_has_the_failed_calls_of_the_paving_behind_it();
   every_search_keeps_its_callers_rounding_for_the_model_and_afterward();
   a_lack_of_memory_throws_or_leaves_limits_that_hold();
   a_measurement_is_withheld_by_name();
   a_model_may_call_the_library();
   a_model_that_edits_the_callers_grid_loses_nothing();
   each_search_answers_for_its_arguments_as_they_were();
+  threads_may_share_a_paving_whose_model_failed();
   a_copy_outlives_its_original();
   threads_may_share_a_paving();
 }
