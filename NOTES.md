@@ -1,7 +1,7 @@
 # Notes
 
 ## Open questions
-- SPEC.md doesn't say whether a failure has to be reported once its region is split. Here it isn't, so a model that fails on every call may show only as "the calls ran out". The limits still hold. Should a paving also count the calls that failed, and keep the first message?
+None.
 
 ## Rules that must always hold
 1. A speed that fits the evidence is never left outside the reported limits, as long as my model's bounds are true. The same goes for each widening, and the evidence that it keeps.
@@ -13,6 +13,8 @@
 7. The limits are no wider than the regions that weren't excluded.
 8. No search calls my model more often than I allowed.
 9. A tally, the kind of an undecided region and the flags for the grid's ends are true of the regions behind them. A widening's are those of its own search.
+10. Every call of my model that throws or gives broken bounds is counted once, under the right kind, and no other call is, however few calls I allow.
+11. A first failure is given just when there was a failure, and it is the earliest, with the very ranges that my model saw.
 
 ## Other rules
 - Ranges include both ends, so a prediction that only touches a measurement doesn't miss it.
@@ -26,5 +28,7 @@
 - Names are UTF-8. They can't be blank, and can't repeat among the unknowns or among the measurements.
 - A region that misses several measurements names the first.
 - Withholding only explores again what that measurement alone excluded. It doesn't finish a search that was cut short, since the limits could then narrow.
+- A wrong number of bounds is the reason given even if one of them is broken too. A withheld measurement's bound still has to be sound, and is named if it's the first that isn't.
 - The model runs on its caller's thread, in the rounding direction that the caller had set, even for the SSE unit alone. The caller has that direction again afterward. Floating-point traps and flushing to zero are off while the model runs.
+- In the example's report, a row whose search had a failed call ends with `(failed calls: N; first: REASON)`, after its other notes, even if nothing fits. N is the two counts together.
 - The example rounds a number's exact binary value, so an upper limit a hair above 1.55 prints as 1.56. Its "Excluded" line rounds the predicted bounds outward, and the region inward, except that a range too narrow for that is shown unrounded.

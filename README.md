@@ -56,7 +56,10 @@ std::vector<Range> predict(std::span<const Range> unknowns) {
   return {{shortest * (1 - 1e-12), longest * (1 + 1e-12)}, friction};
 }
 
-void print(const std::string &title, const Limits &limits) {
+void print(const std::string &title, const Limits &limits, const FailedCalls &failed) {
+  if (failed.first) {
+    std::printf("%s: the model failed: %s\n", title.c_str(), failed.first->reason.c_str());
+  }
   if (!limits) {
     std::printf("%s: nothing fits\n", title.c_str());
     return;
@@ -71,15 +74,16 @@ int main() {
   Paving paving({Unknown::evenly("speed", 5, 45, 160), Unknown::evenly("friction", 0.3, 1.0, 140)},
                 {{"skid marks", {28, 31}}, {"drag sled", {0.65, 0.75}}}, predict, max_calls);
 
-  print("all the evidence", paving.limits());
+  print("all the evidence", paving.limits(), paving.failed_calls());
   for (const Widening &widening : paving.widenings(predict, max_calls)) {
-    print("without " + widening.withheld, widening.limits);
+    print("without " + widening.withheld, widening.limits, widening.failed_calls);
   }
 }
 ```
 
 - **The limits are only as true as the model's bounds,** and only speak of the grid that you give. A `Limit` says when it reaches an end of that grid. If you round one, or a predicted bound, round it outward, as the example does with examples/rounding.hpp.
-- **A model fails by throwing.** The region is split, and any cell where it still fails stays in the limits. Only those single cells are tallied as failures, and the same goes for broken bounds. So if the calls run out, a tally may show none even though the model failed every time. Try a new model on a grid of one cell, and read `region(0)`.
+- **A model fails by throwing, or by giving broken bounds.** The region is split, and any cell where it still fails stays in the limits. A tally counts only those single cells, so it may show none even though the model failed every time.
+- **Read `failed_calls()` before you allow more calls.** It has how many calls threw, how many gave broken bounds, and the first that did either, with its kind, the ranges that the model was given and the reason. That's the message that was thrown, or the number of bounds returned and wanted, or the first measurement whose bound is broken. Each row of `widenings` has the same. They speak only of that search's own calls, so withholding starts again from none.
 - **Only `max_calls` ends a search early.** Throwing doesn't, and canceling the thread inside the model aborts the program.
 - **`max_calls` bounds the time and the memory.** If it runs out, the limits still hold but may be wider than they need be, and `tally().not_asked` isn't 0. With the example's model, 4 million calls took 2 s, and left 2 million regions of about 220 bytes each. Withholding a measurement makes a second set of regions, which is often larger.
 - **Withholding doesn't finish a search that was cut short.** What the first search's calls didn't reach stays in every row's limits, so a measurement can then seem to make no difference when it does. Before you say that one doesn't matter, check that `not_asked` is 0 in its row's tally.
@@ -92,11 +96,13 @@ These hold for any grid, any evidence and any model that returns. They stop at t
 - A region is excluded only if the bounds that the model gave for that very region miss the measurement that its verdict points to, which is the first that they miss. It's consistent only if they lie inside all of them. It's undecided only if neither holds, and then it's a single cell unless the calls ran out.
 - An undecided region has the right reason: its bounds overlap, the model failed, its bounds were broken, or it wasn't asked about. A region goes unasked only when a search has spent all its calls.
 - Each count in a tally is the number of regions with that verdict.
+- Each call of a search that throws or gives broken bounds is counted once, under the right kind, and no other call is, however few calls it's allowed.
+- A first failure is given just when a call failed. It's the earliest, with the ranges of that very call, and with its message, or its number of bounds and the number wanted, or the name of its first broken measurement. Putting those last two into words is only tested.
 - The limits hold every region that isn't excluded, including each undecided one, and each end is the end of such a region. They're absent only if every region is excluded.
 - A limit's flag for an end of the grid is set just when a region that isn't excluded has a cell at that end. So if it isn't set, and the model's bounds are true, no value at that end fits.
 - Each cell of the grid is in exactly one region, and no region has any other cell.
 - All of that holds for the paving that `without` returns. The withheld measurement excludes nothing there, and neither `without` nor `widenings` ever narrows the limits. Each earlier region is still there, with the answer that it had, unless only the withheld measurement excluded it.
-- `widenings` has a row for each measurement, in order, with the very limits and tally of the paving that `without` made for that measurement.
+- `widenings` has a row for each measurement, in order, with the very limits, tally and failed calls of the paving that `without` made for that measurement.
 - No search calls the model more than `max_calls` times. `widenings` makes one search for each measurement, gives each your `max_calls`, and makes no other call.
 - A problem is accepted just when its names, grid lines and measurements are as NOTES.md says. `Unknown::evenly` accepts any finite range, lowest first, with one or more cells, and its lines begin and end exactly there.
 - The library doesn't panic on arguments that it accepts, though it can run out of memory.
@@ -109,6 +115,7 @@ What these say of the model's calls and answers is proved of `ask`, a one-line f
 ## What's only tested
 - The C++ header, which carries values across, looks up names and a region's ranges, turns the model's exceptions into failures, and gives each search its own copy of the arguments. The proofs rely on those not changing during a call.
 - Where a region is cut, and the order of the search. With calls to spare, the verdicts and limits are compared with a plain version that looks at every cell.
+- The wording of the reason for broken bounds, and the example's note of failed calls.
 - The spacing and order of the lines between `Unknown::evenly`'s ends, and which fault a refusal names.
 - That the model and its caller keep their rounding direction, and that a lack of memory doesn't abort the program.
 - The example's physics, against algebra and simulated accidents. Nothing checks that your own model's bounds are true.

@@ -187,7 +187,8 @@ pub fn the_table_leaves_out_nothing_that_fits(
 }
 
 // A tally shows trouble just when a region has some: the model wasn't asked about it, or failed on
-// it, or gave it broken bounds. A region that was split is gone, and so is any failure on it.
+// it, or gave it broken bounds. A region that was split is gone, so a failure on it is only among
+// the paving's failed calls.
 pub proof fn a_tally_hides_no_trouble(paving: Paving) {
   claim (paving.tally().not_asked > 0) == any region in paving.regions() { region.answer is none }
   claim (paving.tally().model_failed > 0)

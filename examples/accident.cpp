@@ -7,8 +7,9 @@
 
 using namespace feasible;
 
-static void print_row(const std::string &title, const Limits &limits, const Tally &tally) {
-  std::printf("%-24s%s\n", title.c_str(), report::row(limits, tally).c_str());
+static void print_row(const std::string &title, const Limits &limits, const Tally &tally,
+                      const FailedCalls &failed) {
+  std::printf("%-24s%s\n", title.c_str(), report::row(limits, tally, failed).c_str());
 }
 
 int main() {
@@ -23,9 +24,10 @@ int main() {
   std::printf("%-24s", "");
   for (const Unknown &unknown : unknowns) std::printf("%17s ", unknown.name.c_str());
   std::puts("");
-  print_row("all the evidence", paving.limits(), paving.tally());
+  print_row("all the evidence", paving.limits(), paving.tally(), paving.failed_calls());
   for (const Widening &widening : paving.widenings(skid::predict, max_calls)) {
-    print_row("without " + widening.withheld, widening.limits, widening.tally);
+    print_row("without " + widening.withheld, widening.limits, widening.tally,
+              widening.failed_calls);
   }
   std::puts("* The grid ends here, so values beyond it may fit too.");
 

@@ -11,7 +11,7 @@
 namespace report {
 
 // Rounding to the nearest could show a narrower range than the one that was found.
-inline std::string row(const feasible::Limits &limits, const feasible::Tally &tally) {
+inline std::string findings(const feasible::Limits &limits, const feasible::Tally &tally) {
   if (!limits) return "  nothing on the grid fits";
 
   std::string text;
@@ -22,6 +22,15 @@ inline std::string row(const feasible::Limits &limits, const feasible::Tally &ta
   if (tally.model_failed + tally.bad_bounds > 0) text += "  (the model failed in places)";
   if (tally.not_asked > 0) text += "  (the calls ran out)";
   return text;
+}
+
+// Failed calls are noted on any row, even one where nothing fits.
+inline std::string row(const feasible::Limits &limits, const feasible::Tally &tally,
+                       const feasible::FailedCalls &failed) {
+  std::string text = findings(limits, tally);
+  if (!failed.first) return text;
+  return text + "  (failed calls: " + std::to_string(failed.threw + failed.bad_bounds) +
+         "; first: " + failed.first->reason + ")";
 }
 
 // Rounds a range inward, unless it's so narrow that its ends would then cross.

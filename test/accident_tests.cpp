@@ -131,11 +131,23 @@ static void a_row_is_rounded_outward_and_shows_any_trouble() {
   Tally clean{}, failed{}, broken{}, cut_short{};
   clean.consistent = clean.overlaps = clean.excluded = 1;
   failed.model_failed = broken.bad_bounds = cut_short.not_asked = 1;
-  CHECK(report::row(limits, clean) == ends);
-  CHECK(report::row(limits, failed) == ends + "  (the model failed in places)");
-  CHECK(report::row(limits, broken) == ends + "  (the model failed in places)");
-  CHECK(report::row(limits, cut_short) == ends + "  (the calls ran out)");
-  CHECK(report::row(std::nullopt, clean) == "  nothing on the grid fits");
+  CHECK(report::row(limits, clean, {}) == ends);
+  CHECK(report::row(limits, failed, {}) == ends + "  (the model failed in places)");
+  CHECK(report::row(limits, broken, {}) == ends + "  (the model failed in places)");
+  CHECK(report::row(limits, cut_short, {}) == ends + "  (the calls ran out)");
+  CHECK(report::row(std::nullopt, clean, {}) == "  nothing on the grid fits");
+}
+
+static void a_row_ends_with_its_failed_calls_whatever_else_it_says() {
+  Limits limits = std::vector<Limit>{{"speed", {68, 74.5}, false, false}};
+  const FailedCalls failed{2, 3, FailedCall{Fault::threw, {{0, 8}}, "100% wrong"}};
+  const std::string ends = "   68.00  to 74.50 ", note = "  (failed calls: 5; first: 100% wrong)";
+  Tally troubled{};
+  troubled.model_failed = troubled.not_asked = 1;
+  CHECK(report::row(limits, {}, failed) == ends + note);
+  CHECK(report::row(limits, troubled, failed) ==
+        ends + "  (the model failed in places)  (the calls ran out)" + note);
+  CHECK(report::row(std::nullopt, {}, failed) == "  nothing on the grid fits" + note);
 }
 
 // Rounding any of these numbers to the nearest would make the sentence say too much.
@@ -185,6 +197,7 @@ int main() {
   printed_numbers_err_on_the_side_that_was_asked_for();
   printing_neither_follows_nor_changes_its_callers_rounding();
   a_row_is_rounded_outward_and_shows_any_trouble();
+  a_row_ends_with_its_failed_calls_whatever_else_it_says();
   an_exclusion_says_no_more_than_the_model_did();
   an_exclusion_shows_a_fixed_unknown_as_it_was_given();
   an_exclusions_ranges_are_in_order_and_inside_the_region_however_narrow();

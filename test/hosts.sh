@@ -70,3 +70,16 @@ head -n 1 $out/notes.txt >$out/first.txt
 diff - $out/first.txt <<'END'
 (the calls ran out)  (failed calls: 14316; first: the formulas only hold for positive values)
 END
+
+# Here the model throws just once, at slow reactions that only withholding reaches.
+run_edited skid.hpp '/Range reaction =/a\
+  static int slow_calls = 0;\
+  if (reaction.low > 2.2 && ++slow_calls == 1) throw std::domain_error("too slow");'
+notes >$out/notes.txt
+diff - $out/notes.txt <<'END'
+
+(failed calls: 1; first: too slow)
+
+
+
+END
