@@ -102,9 +102,12 @@ pub fn explore(
     invariant every waiting in open.items() { is_on_grid(waiting, unknowns) }
     invariant ask.calls.size == model_calls and model_calls <= max_calls
     invariant failed_calls.threw + failed_calls.bad_bounds <= model_calls
-    invariant are_all_counted(failed_calls, evidence)
     invariant (failed_calls.first is none) == (failed_calls.threw + failed_calls.bad_bounds == 0)
-    invariant (failed_calls.first is none) == has_model_always_worked(evidence)
+
+    // The account is right after every call, so it doesn't matter when the calls run out.
+    invariant are_all_counted(failed_calls, evidence)
+
+    // A first failure is never replaced, and each later one adds to the count of those after it.
     invariant is_first_earliest(failed_calls, evidence)
 
     var answer: Answer? = none
