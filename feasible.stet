@@ -10,7 +10,7 @@ import ./src/problem { BadProblem, check_problem, is_good_problem }
 import ./src/range { Range }
 import ./src/search {
   Region, are_all_counted, ask, explore, has_model_always_worked, is_first_earliest, is_kept,
-  is_settled, regions_at,
+  is_judged, regions_at,
 }
 import ./src/summary { Limit, Tally, are_limits_of, encloses, is_tally_of, limits_of, tally_of }
 import ./src/withholding {
@@ -30,7 +30,7 @@ pub type Paving {
   claim every cell: List<Int> {
     regions_at(cell, @regions) == if is_grid_cell(cell, @unknowns) { 1 } else { 0 }
   }
-  claim every region in @regions { is_settled(region, @unknowns, @evidence) }
+  claim every region in @regions { is_judged(region, @unknowns, @evidence) }
 
 // Divides the grid of the unknowns, calling the model at most max_calls times. The model is given
 // a range for each unknown, in order.

@@ -21,7 +21,7 @@ pub spec fn boxes_at(cell: [Int], boxes: [List<Span>]) -> Int {
 pub spec fn is_kept(region: Region) -> Bool { region.verdict is not :excluded(_) }
 
 // Whether the region's verdict is justified, and splitting has nothing more to offer it.
-pub spec fn is_settled(region: Region, unknowns: [Unknown], evidence: [Measurement]) -> Bool {
+pub spec fn is_judged(region: Region, unknowns: [Unknown], evidence: [Measurement]) -> Bool {
   is_on_grid(region.box, unknowns)
     and is_justified(region.verdict, region.answer, evidence)
     and if region.verdict is :undecided(_) and region.answer is not none { is_one_cell(region.box) }
@@ -64,7 +64,7 @@ pub fn next_boxes(region: Region) -> (List<Span>, List<Span>)? {
   }
 }
 
-// Divides the boxes into settled regions. It goes breadth first, so if the calls run out, every
+// Divides the boxes into judged regions. It goes breadth first, so if the calls run out, every
 // part of the grid has had about the same attention.
 pub fn explore(
   boxes: [List<Span>],
@@ -75,7 +75,7 @@ pub fn explore(
 ) -> Findings {
   proved require every box in boxes { is_on_grid(box, unknowns) }
   claim every cell: List<Int> { regions_at(cell, result.regions) == boxes_at(cell, boxes) }
-  claim every region in result.regions { is_settled(region, unknowns, evidence) }
+  claim every region in result.regions { is_judged(region, unknowns, evidence) }
   claim every region in result.regions {
     if region.answer is some(answer) {
       any ask(ranges, _) returned given {

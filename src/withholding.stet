@@ -46,8 +46,8 @@ fn judged_again(region: Region, evidence: [Measurement]) -> Region {
   Region { ..region, verdict: judge(region.answer, evidence) }
 }
 
-// Judges each region again by the answer that it already has. Returns the regions that are still
-// settled, and the halves of the others.
+// Judges each region again by the answer that it already has. Returns the regions that stay whole,
+// and the halves of the others.
 pub fn reopen(regions: [Region], evidence: [Measurement]) -> (List<Region>, List<List<Span>>) {
   claim every cell: List<Int> {
     regions_at(cell, result.0) + boxes_at(cell, result.1) == regions_at(cell, regions)
@@ -61,14 +61,14 @@ pub fn reopen(regions: [Region], evidence: [Measurement]) -> (List<Region>, List
     if stays(before, evidence) or is_ruled_out(before, evidence) { keeps_answer(result.0, before) }
   }
 
-  var settled = List<Region>(), boxes = List<List<Span>>()
+  var whole = List<Region>(), boxes = List<List<Span>>()
   for at, before in regions {
     invariant every cell: List<Int> {
-      regions_at(cell, settled) + boxes_at(cell, boxes) == regions_at(cell, regions[..at])
+      regions_at(cell, whole) + boxes_at(cell, boxes) == regions_at(cell, regions[..at])
     }
 
     invariant every seen in regions[..at] {
-      if stays(seen, evidence) { keeps_box(settled, seen.box) }
+      if stays(seen, evidence) { keeps_box(whole, seen.box) }
     }
 
     region = judged_again(before, evidence)
@@ -76,9 +76,9 @@ pub fn reopen(regions: [Region], evidence: [Measurement]) -> (List<Region>, List
       boxes.push(lower)
       boxes.push(upper)
     } else {
-      settled.push(region)
+      whole.push(region)
     }
   }
 
-  (settled, boxes)
+  (whole, boxes)
 }
