@@ -76,11 +76,15 @@ test "limits say when it's the grid that set them" {
       range: Range { low: 0.0, high: 3.0 },
       reaches_grid_low: true,
       reaches_grid_high: false,
+      is_low_settled: true,
+      is_high_settled: true,
     },
     Limit {
       range: Range { low: 4.0, high: 8.0 },
       reaches_grid_low: false,
       reaches_grid_high: true,
+      is_low_settled: true,
+      is_high_settled: true,
     },
   ]
 }
@@ -88,7 +92,13 @@ test "limits say when it's the grid that set them" {
 test "an unknown that's fixed at one value reaches both ends of its grid" {
   paving = pave_directly([Unknown { name: "x", lines: [3.0, 3.0, 3.0] }], [measured("x", 2.0, 3.0)])
   expect paving.limits() == [
-    Limit { range: Range { low: 3.0, high: 3.0 }, reaches_grid_low: true, reaches_grid_high: true },
+    Limit {
+      range: Range { low: 3.0, high: 3.0 },
+      reaches_grid_low: true,
+      reaches_grid_high: true,
+      is_low_settled: true,
+      is_high_settled: true,
+    },
   ]
 }
 
@@ -100,8 +110,34 @@ test "a limit doesn't reach the grid's end if the cell there is excluded, even o
       range: Range { low: 0.0, high: 1.0 },
       reaches_grid_low: false,
       reaches_grid_high: false,
+      is_low_settled: true,
+      is_high_settled: true,
     },
   ]
+}
+
+fn settled_ends(paving: Paving) -> List<(Bool, Bool)>? {
+  paving.limits().map(found => found.map(limit => (limit.is_low_settled, limit.is_high_settled)))
+}
+
+test "an end is settled once the model has been asked about a region that holds it" {
+  unknowns = [unit_grid("x", 16)]
+  evidence = [measured("x", 4.5, 10.5)]
+  pavings = [0, 12, 100].map(calls => Paving.new(unknowns, evidence, calls, direct_model))
+  expect pavings.map(paving => ends_of(paving.limits()))
+    == [[(0.0, 16.0)], [(4.0, 12.0)], [(4.0, 11.0)]]
+  expect pavings.map(settled_ends) == [[(false, false)], [(true, false)], [(true, true)]]
+}
+
+test "one failed call settles an end, though another region there wasn't asked about" {
+  paving = Paving.new([unit_grid("x", 1), unit_grid("y", 2)], [], 2, _ => :failed([]))
+  expect settled_ends(paving) == [(true, true), (true, false)]
+}
+
+test "an end is open if an unasked cell is further out, even one of no width" {
+  unknown = Unknown { name: "x", lines: [0.0, 1.0, 1.0] }
+  paving = Paving.new([unknown], [measured("x", 0.5, 2.0)], 2, direct_model)
+  expect ends_of(paving.limits()) == [(0.0, 1.0)] and settled_ends(paving) == [(true, false)]
 }
 
 test "cells where the model fails count toward the limits" {

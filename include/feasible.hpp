@@ -17,6 +17,7 @@
 #include <stdexcept>
 #include <string>
 #include <string_view>
+#include <tuple>
 #include <utility>
 #include <vector>
 
@@ -65,6 +66,22 @@ struct Limit {
   Range range;
   bool reaches_grid_low;
   bool reaches_grid_high;
+
+  // An end is settled if the model was asked about a region that reaches it and isn't excluded,
+  // even if it failed there. It's then final. Otherwise it's open, and more calls may move it in.
+  bool is_low_settled = false;
+  bool is_high_settled = false;
+
+  // Programs take a Limit apart with `auto [name, range, low, high] = limit`, which binds just
+  // the first four members.
+  template <std::size_t at>
+  auto &get() {
+    return std::get<at>(std::tie(name, range, reaches_grid_low, reaches_grid_high));
+  }
+  template <std::size_t at>
+  const auto &get() const {
+    return std::get<at>(std::tie(name, range, reaches_grid_low, reaches_grid_high));
+  }
 };
 
 // A Limit for each unknown, or nothing if no part of the grid fits the evidence.
@@ -379,7 +396,8 @@ class Paving {
     for (std::size_t axis = 0; axis < unknowns.size; axis++) {
       const feasible_Limit &limit = found.value.data[axis];
       limits.push_back({detail::to_string(unknowns.data[axis].name), limit.range,
-                        limit.reaches_grid_low, limit.reaches_grid_high});
+                        limit.reaches_grid_low, limit.reaches_grid_high, limit.is_low_settled,
+                        limit.is_high_settled});
     }
     return limits;
   }
@@ -389,5 +407,12 @@ class Paving {
 };
 
 }  // namespace feasible
+
+// These go with Limit::get.
+template <>
+struct std::tuple_size<feasible::Limit> : std::integral_constant<std::size_t, 4> {};
+template <std::size_t at>
+struct std::tuple_element<at, feasible::Limit>
+    : std::tuple_element<at, std::tuple<std::string, feasible::Range, bool, bool>> {};
 
 #endif

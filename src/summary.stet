@@ -1,12 +1,20 @@
 // Sums up a list of regions as outer limits and counts.
 
+import ./ends { is_settled }
 import ./grid { Unknown, is_on_grid, is_ruled }
 import ./range { Range }
 import ./search { Region, is_kept }
 
 // The outer limits of one unknown. Where they reach an end of its grid, it's the grid that set that
-// limit, and values beyond it may fit the evidence too.
-pub data Limit { range: Range, reaches_grid_low: Bool, reaches_grid_high: Bool }
+// limit, and values beyond it may fit the evidence too. An end that's settled is final, and one
+// that's open may move inward with more calls.
+pub data Limit {
+  range: Range,
+  reaches_grid_low: Bool,
+  reaches_grid_high: Bool,
+  is_low_settled: Bool,
+  is_high_settled: Bool,
+}
 
 // How many regions have each verdict. The four in the middle are the undecided ones.
 pub data Tally {
@@ -47,6 +55,8 @@ pub spec fn are_limits_of(limits: [Limit], regions: [Region], unknowns: [Unknown
   limits.size == unknowns.size and every axis in 0..unknowns.size {
     is_outer_range(limits[axis].range, regions, axis, unknowns[axis].lines)
       and are_flags_of(limits[axis], regions, axis, unknowns[axis].lines)
+      and limits[axis].is_low_settled == is_settled(regions, axis, :low)
+      and limits[axis].is_high_settled == is_settled(regions, axis, :high)
   }
 }
 
@@ -88,6 +98,8 @@ fn limit_of(regions: [Region], axis: Size, unknown: Unknown) -> Limit {
 
   claim is_outer_range(result.range, regions, axis, unknown.lines)
   claim are_flags_of(result, regions, axis, unknown.lines)
+  claim result.is_low_settled == is_settled(regions, axis, :low)
+  claim result.is_high_settled == is_settled(regions, axis, :high)
 
   lines = unknown.lines
   last = lines.size - 1
@@ -96,6 +108,9 @@ fn limit_of(regions: [Region], axis: Size, unknown: Unknown) -> Limit {
     invariant start == last
       or any seen in regions[..at] { is_kept(seen) and seen.box[axis].start == start }
     invariant end == 0 or any seen in regions[..at] { is_kept(seen) and seen.box[axis].end == end }
+    invariant every seen in regions[..at] {
+      if is_kept(seen) { start <= seen.box[axis].start and seen.box[axis].end <= end }
+    }
 
     if region.verdict is :excluded(_) { continue }
     start = min(start, region.box[axis].start)
@@ -106,7 +121,17 @@ fn limit_of(regions: [Region], axis: Size, unknown: Unknown) -> Limit {
     range: Range { low: lines[start], high: lines[end] },
     reaches_grid_low: start == 0,
     reaches_grid_high: end == last,
+    is_low_settled: regions.any(
+      region => is_asked_and_kept(region) and region.box[axis].start == start
+    ),
+    is_high_settled: regions.any(
+      region => is_asked_and_kept(region) and region.box[axis].end == end
+    ),
   }
+}
+
+fn is_asked_and_kept(region: Region) -> Bool {
+  region.verdict is not :excluded(_) and region.answer is not none
 }
 
 pub fn tally_of(regions: [Region]) -> Tally {

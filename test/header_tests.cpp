@@ -40,6 +40,25 @@ static void limits_have_their_unknowns_names() {
   CHECK(!pave_x({20, 30}).limits());
 }
 
+static void limits_say_which_ends_are_settled() {
+  auto limit_after = [](int calls) {
+    return pave_x({2.5, 6.5}, direct_model, calls).limits().value()[0];
+  };
+  CHECK(!limit_after(0).is_low_settled && !limit_after(0).is_high_settled);
+  CHECK(limit_after(8).is_low_settled && !limit_after(8).is_high_settled);
+  CHECK(limit_after(100).is_low_settled && limit_after(100).is_high_settled);
+}
+
+static void a_limit_can_be_built_from_four_members_and_taken_apart_into_them() {
+  Limit limit{"x", {2, 7}, true, false};
+  auto &[name, range, low, high] = limit;
+  CHECK(name == "x" && is_range(range, 2, 7) && low && !high);
+  name = "y";
+
+  const auto [copied_name, copied_range, copied_low, copied_high] = limit;
+  CHECK(copied_name == "y" && is_range(copied_range, 2, 7) && copied_low && !copied_high);
+}
+
 static void a_model_that_throws_leaves_its_cells_in_the_limits() {
   Paving paving = pave_x({2.5, 3.5}, [](Ranges ranges) {
     if (ranges[0].high == 8) throw std::domain_error("not UTF-8: \xff");
@@ -412,6 +431,8 @@ static void threads_may_share_a_paving() {
 
 int main() {
   limits_have_their_unknowns_names();
+  limits_say_which_ends_are_settled();
+  a_limit_can_be_built_from_four_members_and_taken_apart_into_them();
   a_model_that_throws_leaves_its_cells_in_the_limits();
   a_model_that_returns_nothing_excludes_nothing();
   the_model_runs_in_its_callers_rounding_direction();

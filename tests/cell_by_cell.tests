@@ -86,6 +86,8 @@ fn plain_limit(kept: [Int], cells: Int) -> Limit? {
     range: Range { low: F64(try kept.min()), high: F64((try kept.max()) + 1) },
     reaches_grid_low: kept.has(0),
     reaches_grid_high: kept.has(cells - 1),
+    is_low_settled: true,
+    is_high_settled: true,
   }
 }
 

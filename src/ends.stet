@@ -1,0 +1,28 @@
+// What it means for an end of an unknown's limits to be settled. It's all in cells, so that equal
+// grid lines make no difference.
+
+import ./grid { Span }
+import ./search { Region, is_kept }
+
+pub type End = low | high
+
+// Whether the span has a cell that's further toward that end than any of the other's.
+pub spec fn is_further_out(span: Span, other: Span, end: End) -> Bool {
+  match end {
+    :low => span.start < other.start
+    :high => span.end > other.end
+  }
+}
+
+pub spec fn holds_end(region: Region, regions: [Region], axis: Int, end: End) -> Bool {
+  is_kept(region) and every other in regions {
+    if is_kept(other) { not is_further_out(other.box[axis], region.box[axis], end) }
+  }
+}
+
+// Whether the model was asked about any region that holds the end, even if it failed there.
+pub spec fn is_settled(regions: [Region], axis: Int, end: End) -> Bool {
+  any region in regions {
+    region.answer is not none and holds_end(region, regions, axis, end)
+  }
+}
