@@ -3,6 +3,7 @@
 
 must not panic
 
+import ./src/aiming { sharpen }
 import ./src/evidence { Answer, Measurement }
 import ./src/failures { Calls, FailedCalls }
 import ./src/grid { Unknown, are_ranges_of, is_grid_cell, is_ruled, whole_box }
@@ -104,6 +105,26 @@ export fn Paving.limits(self) -> List<Limit>? {
   claim if result is some(limits) { are_limits_of(limits, @regions, @unknowns) }
 
   limits_of(@regions, @unknowns)
+}
+
+// Returns the paving that results when at most max_calls more calls of the model are spent on the
+// two ends of the unknown at that position.
+export fn Paving.sharpened(
+  self,
+  axis: Size,
+  max_calls: Calls,
+  model: fn([Range]) -> Answer,
+) -> Paving {
+  require axis < @unknowns.size, "there's no unknown at that position"
+
+  findings = sharpen(@regions, 0, axis, @unknowns, @evidence, max_calls, model)
+  Paving {
+    unknowns: @unknowns,
+    evidence: @evidence,
+    regions: take findings.regions,
+    model_calls: findings.model_calls,
+    failed_calls: take findings.failed_calls,
+  }
 }
 
 // Returns the paving that results when the measurement at that position is withheld. That

@@ -27,7 +27,8 @@ pub type Doubt =
   | model_failed
   // The model gave the wrong number of bounds, or one that holds no real number.
   | bad_bounds
-  // The allowance of model calls ran out before this region's turn.
+  // The allowance of model calls ran out before this region's turn, or an aimed search passed it
+  // by.
   | not_asked
 
 pub spec fn is_usable(bounds: [Range], evidence: [Measurement]) -> Bool {

@@ -1,0 +1,104 @@
+// Examples of searches that are aimed at the ends of one unknown.
+
+import ../feasible { Paving }
+import ../src/evidence { Answer, Measurement }
+import ../src/failures { FailedCall, FailedCalls }
+import ../src/grid { Unknown }
+import ../src/range { Range }
+import ../src/summary { Limit, Tally }
+
+fn between(low: F64, high: F64) -> Range { Range { low, high } }
+
+fn unit_grid(name: Str, cells: Size) -> Unknown {
+  Unknown { name, lines: List.filled_by(cells + 1, at => F64(at)) }
+}
+
+fn speed_as_both(ranges: [Range]) -> Answer { :bounds([ranges[0], ranges[0]]) }
+
+fn pave(
+  max_calls: Size,
+  marks: Range = between(4.5, 10.5),
+  camera: Range = between(2.5, 13.5),
+) -> Paving {
+  evidence = [
+    Measurement { name: "marks", range: marks },
+    Measurement { name: "camera", range: camera },
+  ]
+  Paving.new([unit_grid("speed", 16)], evidence, max_calls, speed_as_both)
+}
+
+fn logged(ranges: [Range], edit log: List<Text>) -> Answer {
+  log.push("{ranges[0].low}-{ranges[0].high}")
+  speed_as_both(ranges)
+}
+
+// Returns the new paving, and the speeds that the model was asked about.
+fn sharpen(paving: Paving, max_calls: Size = 100) -> (Paving, Text) {
+  var log = List<Text>()
+  sharper = paving.sharpened(0, max_calls, ranges => logged(ranges, edit log))
+  (sharper, log.join(" "))
+}
+
+fn speeds(limits: List<Limit>?) -> Text {
+  speed = (limits else return "nothing fits")[0]
+  low = if speed.is_low_settled { "settled" } else { "open" }
+  high = if speed.is_high_settled { "settled" } else { "open" }
+  "{speed.range.low} {low} to {speed.range.high} {high}"
+}
+
+fn unasked_cells(paving: Paving) -> List<(Int, Int)> {
+  unasked = paving.regions().filter(region => region.verdict is :undecided(:not_asked))
+  unasked.map(region => (Int(region.box[0].start), Int(region.box[0].end))).sorted()
+}
+
+test "the ends take turns, and what lies between them is passed by" {
+  first = pave(0)
+  (sharper, calls) = sharpen(first)
+  expect calls == "0-16 8-16 0-8 12-16 0-4 8-12 4-8 10-12 4-6 11-12 4-5 10-11"
+  expect sharper.model_calls() == 12 and speeds(sharper.limits()) == "4 settled to 11 settled"
+  expect sharper.tally() == Tally { excluded: 3, overlaps: 2, not_asked: 3 }
+  expect unasked_cells(sharper) == [(5, 6), (6, 8), (8, 10)]
+  expect speeds(first.limits()) == "0 open to 16 open" and unasked_cells(first) == [(0, 16)]
+}
+
+test "a sharpening that was cut short can be taken further" {
+  (begun, _) = sharpen(pave(0), 4)
+  expect speeds(begun.limits()) == "0 open to 12 open"
+
+  (finished, calls) = sharpen(begun)
+  expect calls == "0-4 8-12 4-8 10-12 4-6 11-12 4-5 10-11" and finished.model_calls() == 8
+  expect finished.regions() == sharpen(pave(0)).0.regions()
+  expect sharpen(finished).1 == ""
+}
+
+test "an end that an ordinary search settled is passed over" {
+  (sharper, calls) = sharpen(pave(12))
+  expect calls == "11-12 10-11" and speeds(sharper.limits()) == "4 settled to 11 settled"
+  expect unasked_cells(sharper) == [(5, 6)]
+}
+
+test "a cell where the model fails settles an end" {
+  sharper = pave(0).sharpened(0, 100, ranges => {
+    if ranges[0].low == 0.0 { :failed([]) } else { speed_as_both(ranges) }
+  })
+
+  first = FailedCall { ranges: [between(0.0, 16.0)], fault: :threw([]) }
+  expect sharper.model_calls() == 11 and sharper.failed_calls() == FailedCalls { threw: 5, first }
+  expect speeds(sharper.limits()) == "0 settled to 11 settled"
+  expect sharper.limits().map(limits => limits[0].reaches_grid_low) == true
+  expect sharpen(sharper).0.failed_calls() == FailedCalls {}
+}
+
+test "sharpening stops when nothing fits" {
+  (sharper, _) = sharpen(pave(0, between(4.5, 6.5), between(8.5, 13.5)))
+  expect sharper.model_calls() == 3 and sharper.limits() is none
+}
+
+test "with seven unknowns, it dives for a cell that settles each end" {
+  unknowns = List.filled_by(7, axis => unit_grid("unknown {axis}", 64))
+  evidence = [Measurement { name: "marks", range: between(16.5, 47.5) }]
+  sharper = Paving
+    .new(unknowns, evidence, 0, _ => :failed([]))
+    .sharpened(0, 1_000_000, ranges => :bounds([ranges[0]]))
+  expect speeds(sharper.limits()) == "16 settled to 48 settled" and sharper.model_calls() < 1000
+}
