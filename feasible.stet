@@ -3,15 +3,15 @@
 
 must not panic
 
-import ./src/aiming { sharpen }
+import ./src/aiming { sharpen, unasked }
 import ./src/evidence { Answer, Measurement }
 import ./src/failures { Calls, FailedCalls }
 import ./src/grid { Unknown, are_ranges_of, is_grid_cell, is_ruled, whole_box }
 import ./src/problem { BadProblem, check_problem, is_good_problem }
 import ./src/range { Range }
 import ./src/search {
-  Region, are_all_counted, ask, explore, has_model_always_worked, is_first_earliest, is_kept,
-  is_judged, regions_at,
+  Findings, Region, are_all_counted, ask, explore, has_model_always_worked, is_first_earliest,
+  is_kept, is_judged, regions_at,
 }
 import ./src/summary { Limit, Tally, are_limits_of, encloses, is_tally_of, limits_of, tally_of }
 import ./src/withholding {
@@ -132,13 +132,17 @@ export fn Paving.sharpened(
 //
 // Only the regions that nothing else excludes are explored again, with at most max_calls more calls
 // of the model. A fresh search could spend its calls elsewhere, and end up with narrower limits.
+// With an aim, which is an unknown's position, the calls are spent on those regions as in
+// sharpening.
 export fn Paving.without(
   self,
   withheld: Size,
   max_calls: Calls,
   model: fn([Range]) -> Answer,
+  aim: Size? = none,
 ) -> Paving {
   require withheld < @evidence.size, "there's no measurement at that position"
+  require if aim is some(axis) { axis < @unknowns.size }, "there's no unknown at that position"
   claim identical(result.unknowns, @unknowns)
   claim is_withheld_from(result.evidence, @evidence, withheld)
   claim ask.calls.size == result.model_calls() and result.model_calls() <= max_calls
@@ -164,7 +168,8 @@ export fn Paving.without(
     }
   }
 
-  // A region's answer is the one that it had before, or else is as in Paving.new.
+  // A region's answer is the one that it had before, or else is as in Paving.new, except that an
+  // aimed search may pass it by.
   claim every region in result.regions {
     (any before in @regions {
       before.box == region.box and identical(before.answer, region.answer)
@@ -174,7 +179,7 @@ export fn Paving.without(
           are_ranges_of(ranges, region.box, @unknowns) and identical(answer, given)
         }
       } else {
-        result.model_calls() == max_calls
+        aim is not none or result.model_calls() == max_calls
       }
   }
 
@@ -184,11 +189,19 @@ export fn Paving.without(
   }
 
   (unchanged, boxes) = reopen(@regions, evidence)
-  findings = explore(boxes, @unknowns, evidence, max_calls, model)
+  findings = if aim is some(axis) {
+    first_reopened = unchanged.size
+    regions = unchanged + boxes.map(box => unasked(box))
+    sharpen(regions, first_reopened, axis, @unknowns, evidence, max_calls, model)
+  } else {
+    found = explore(boxes, @unknowns, evidence, max_calls, model)
+    Findings { ..found, regions: unchanged + found.regions }
+  }
+
   Paving {
     unknowns: @unknowns,
     evidence,
-    regions: unchanged + findings.regions,
+    regions: take findings.regions,
     model_calls: findings.model_calls,
     failed_calls: findings.failed_calls,
   }
@@ -198,20 +211,30 @@ export fn Paving.without(
 pub data Widening { limits: List<Limit>?, tally: Tally, failed_calls: FailedCalls }
 
 // Withholds each measurement in turn, with at most max_calls more calls of the model for each.
-export fn Paving.widenings(self, max_calls: Calls, model: fn([Range]) -> Answer) -> List<Widening> {
+export fn Paving.widenings(
+  self,
+  max_calls: Calls,
+  model: fn([Range]) -> Answer,
+  aim: Size? = none,
+) -> List<Widening> {
+  require if aim is some(axis) { axis < @unknowns.size }, "there's no unknown at that position"
   claim result.size == @evidence.size
   claim every widening in result { encloses(widening.limits, @limits()) }
 
-  // There's one search for each measurement, with the caller's allowance, and no other call.
+  // There's one search for each measurement, with the caller's allowance and aim, and no other
+  // call.
   claim Paving.without.calls.size == @evidence.size
-  claim before Paving.without(_, _, allowance, _) { allowance == max_calls }
+  claim before Paving.without(_, _, allowance, _, target) {
+    allowance == max_calls and target == aim
+  }
+
   claim never uses ask except [Paving.without]
   claim if succeeds { ask.calls.size <= @evidence.size * max_calls }
 
   // Each row has the limits, the tally and the failed calls of this paving without that row's own
   // measurement.
   claim every at, widening in result {
-    any Paving.without(first, withheld, _, _) returned rest {
+    any Paving.without(first, withheld, _, _, _) returned rest {
       identical(first, self)
         and withheld == at
         and identical(widening.limits, rest.limits())
@@ -221,7 +244,7 @@ export fn Paving.widenings(self, max_calls: Calls, model: fn([Range]) -> Answer)
   }
 
   List.filled_by(@evidence.size, withheld => {
-    paving = @without(withheld, max_calls, model)
+    paving = @without(withheld, max_calls, model, aim)
     Widening { limits: paving.limits(), tally: paving.tally(), failed_calls: paving.failed_calls() }
   })
 }

@@ -128,12 +128,12 @@ pub fn the_table_leaves_out_nothing_that_fits(
   }
 
   widenings = paving.widenings(more_calls, model)
-  prove every Paving.without(_, withheld, _, _) returned rest {
+  prove every Paving.without(_, withheld, _, _, _) returned rest {
     identical(rest.unknowns(), unknowns) and is_withheld_from(rest.evidence(), evidence, withheld)
   }
 
   // Each answer behind a widening came from one search or the other, so it's true as well.
-  prove every Paving.without(_, _, _, _) returned rest {
+  prove every Paving.without(_, _, _, _, _) returned rest {
     every region in rest.regions() {
       (any before in paving.regions() {
         before.box == region.box and identical(before.answer, region.answer)
@@ -146,7 +146,7 @@ pub fn the_table_leaves_out_nothing_that_fits(
     }
   }
 
-  prove every Paving.without(_, _, _, _) returned rest {
+  prove every Paving.without(_, _, _, _, _) returned rest {
     if is_possible and has_model_been_true_at(point, outcomes) {
       is_model_true_at(point, outcomes, rest)
     }
@@ -163,11 +163,11 @@ pub fn the_table_leaves_out_nothing_that_fits(
   }
 
   // With its measurement withheld, each of those pavings has evidence that the outcomes fit.
-  prove every Paving.without(_, withheld, _, _) returned rest {
+  prove every Paving.without(_, withheld, _, _, _) returned rest {
     if fits_all_but(withheld, outcomes, evidence) { fits(outcomes, rest.evidence()) }
   }
 
-  prove every Paving.without(_, withheld, _, _) returned rest {
+  prove every Paving.without(_, withheld, _, _, _) returned rest {
     if is_possible
         and has_model_been_true_at(point, outcomes)
         and fits_all_but(withheld, outcomes, evidence) {

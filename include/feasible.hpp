@@ -353,7 +353,7 @@ class Paving {
     detail::Asker asker(model);
     auto found = heap.call<feasible_WideningList>(feasible_try_Paving_widenings, &first.handle_,
                                                   detail::checked_calls(max_calls),
-                                                  detail::Asker::ask, &asker);
+                                                  detail::Asker::ask, &asker, feasible_IntOrNone{});
     std::vector<Widening> widenings;
     for (std::size_t at = 0; at < found.size; at++) {
       const feasible_Widening &widening = found.data[at];
@@ -371,7 +371,7 @@ class Paving {
     Paving rest;
     rest.handle_ = rest.heap_->call<feasible_Paving>(
         feasible_try_Paving_without, &first.handle_, position_of(name),
-        detail::checked_calls(max_calls), detail::Asker::ask, &asker);
+        detail::checked_calls(max_calls), detail::Asker::ask, &asker, feasible_IntOrNone{});
     return rest;
   }
 

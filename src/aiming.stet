@@ -7,7 +7,7 @@ import ./queue { EndQueue }
 import ./range { Range }
 import ./search { Findings, Region, ask, next_boxes }
 
-fn unasked(take box: List<Span>) -> Region {
+pub fn unasked(take box: List<Span>) -> Region {
   Region { box, answer: none, verdict: :undecided(:not_asked) }
 }
 

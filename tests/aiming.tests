@@ -102,3 +102,36 @@ test "with seven unknowns, it dives for a cell that settles each end" {
     .sharpened(0, 1_000_000, ranges => :bounds([ranges[0]]))
   expect speeds(sharper.limits()) == "16 settled to 48 settled" and sharper.model_calls() < 1000
 }
+
+// The positions of the measurements.
+const marks_at = 0
+const camera_at = 1
+
+fn withhold_aimed(paving: Paving, withheld: Size) -> (Paving, Text) {
+  var log = List<Text>()
+  rest = paving.without(withheld, 100, ranges => logged(ranges, edit log), aim: 0)
+  (rest, log.join(" "))
+}
+
+test "aimed withholding asks only at the ends of what it reopens" {
+  (sharper, _) = sharpen(pave(0))
+  (rest, calls) = withhold_aimed(sharper, marks_at)
+  expect calls == "0-2 14-16 2-4 12-14 2-3 13-14"
+  expect speeds(rest.limits()) == "2 settled to 14 settled" and rest.tally().not_asked == 5
+
+  (same, no_calls) = withhold_aimed(sharper, camera_at)
+  expect no_calls == "" and speeds(same.limits()) == "4 settled to 11 settled"
+  expect sharper.widenings(100, speed_as_both, aim: 0).map(row => speeds(row.limits))
+    == ["2 settled to 14 settled", "4 settled to 11 settled"]
+
+  unaimed = sharper.without(marks_at, 100, speed_as_both)
+  expect unaimed.model_calls() == 8 and unaimed.tally().not_asked == 3
+}
+
+test "an end that the starting paving left unasked stays open until it's sharpened" {
+  (rest, calls) = withhold_aimed(sharpen(pave(0), 4).0, marks_at)
+  expect calls == "14-16 12-14 13-14" and speeds(rest.limits()) == "0 open to 14 settled"
+
+  (sharper, more_calls) = sharpen(rest)
+  expect more_calls == "0-4 0-2 2-4 2-3" and speeds(sharper.limits()) == "2 settled to 14 settled"
+}

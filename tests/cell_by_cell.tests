@@ -184,14 +184,16 @@ test "with any allowances, widenings makes just the calls and the rows that with
   first_calls: Allowance,
   more_calls: Allowance,
 ) {
+  aim: Size? = each(none, 0, 1)
   paving = case.pave(first_calls)
   var calls = 0
   widenings = paving.widenings(more_calls, ranges => {
     calls += 1
     case.predict(ranges)
-  })
+  }, aim)
 
-  rests = List.filled_by(3, at => paving.without(at, more_calls, ranges => case.predict(ranges)))
+  rests =
+    List.filled_by(3, at => paving.without(at, more_calls, ranges => case.predict(ranges), aim))
   expect widenings == rests.map(rest => Widening {
     limits: rest.limits(),
     tally: rest.tally(),

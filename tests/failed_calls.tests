@@ -70,8 +70,13 @@ test "each search accounts for just the calls of its own that failed" (
   paving = Paving.new(unknowns, readings, first_calls, ranges => first.answer(ranges))
   expect paving.failed_calls() == first.account()
 
-  rest = paving.without(each(0..3), more_calls, ranges => second.answer(ranges))
+  aim: Size? = each(none, 0, 1)
+  rest = paving.without(each(0..3), more_calls, ranges => second.answer(ranges), aim)
   expect rest.failed_calls() == second.account()
+
+  var third = ScriptedModel { moves: more_moves }
+  sharper = rest.sharpened(aim else 0, more_calls, ranges => third.answer(ranges))
+  expect sharper.failed_calls() == third.account()
 }
 
 // The rest are examples, with one unknown whose eight cells run from 0 to 8.
