@@ -119,7 +119,7 @@ enum class Verdict {
   overlaps,      // They do neither, and the region is a single cell.
   model_failed,  // The model threw.
   bad_bounds,    // It gave the wrong number of bounds, or one with a NaN or swapped ends.
-  not_asked,     // The calls ran out before this region's turn.
+  not_asked,     // The calls ran out before this region's turn, or an aimed search passed it by.
 };
 
 // The cells { start, end } of one unknown, not including end.
@@ -313,7 +313,7 @@ class Paving {
   Tally tally() const { return feasible_Paving_tally(&handle_); }
   std::int64_t model_calls() const { return feasible_Paving_model_calls(&handle_); }
 
-  // Which of those calls failed. A paving from `without` starts again from none.
+  // Which of those calls failed. A paving that's made from another starts again from none.
   FailedCalls failed_calls() const {
     detail::Heap heap;
     return detail::to_failed_calls(
@@ -345,15 +345,57 @@ class Paving {
     return region;
   }
 
-  // Withholds each measurement in turn, with at most max_calls more calls for each. Pass the model
-  // that made this paving, since its earlier answers are used again.
-  std::vector<Widening> widenings(const Model &model, std::int64_t max_calls) const {
+  // Returns a new paving, in which at most max_calls more calls were spent on the open ends of that
+  // unknown. With calls left over, both ends are settled or nothing fits, though regions that lie
+  // between them may stay not asked. Pass the model that made this paving, here and below, since
+  // its earlier answers are used again.
+  Paving sharpened(std::string_view unknown, const Model &model, std::int64_t max_calls) const {
     const Paving first = *this;  // The model might assign to this paving, or destroy it.
+    detail::Asker asker(model);
+    Paving sharper;
+    sharper.handle_ = sharper.heap_->call<feasible_Paving>(
+        feasible_try_Paving_sharpened, &first.handle_, axis_of(unknown),
+        detail::checked_calls(max_calls), detail::Asker::ask, &asker);
+    return sharper;
+  }
+
+  // Withholds each measurement in turn, with at most max_calls more calls for each.
+  std::vector<Widening> widenings(const Model &model, std::int64_t max_calls) const {
+    return withhold_each(no_aim, model, max_calls);
+  }
+
+  // Returns the whole paving behind one of those widenings. The model still predicts the withheld
+  // measurement, in its usual place.
+  Paving without(std::string_view name, const Model &model, std::int64_t max_calls) const {
+    return withhold(name, no_aim, model, max_calls);
+  }
+
+  // These two reopen the same regions, but spend the calls on them as `sharpened` does. They don't
+  // ask about a region that this paving left unasked, so an end that one holds may stay open. They
+  // aren't overloads, which would break a call such as std::async(&Paving::without, ...).
+  std::vector<Widening> aimed_widenings(std::string_view unknown, const Model &model,
+                                        std::int64_t max_calls) const {
+    return withhold_each(aim_at(unknown), model, max_calls);
+  }
+
+  Paving aimed_without(std::string_view name, std::string_view unknown, const Model &model,
+                       std::int64_t max_calls) const {
+    return withhold(name, aim_at(unknown), model, max_calls);
+  }
+
+ private:
+  using Aim = feasible_IntOrNone;
+  static constexpr Aim no_aim{};
+
+  Paving() = default;
+
+  std::vector<Widening> withhold_each(Aim aim, const Model &model, std::int64_t max_calls) const {
+    const Paving first = *this;  // as in sharpened
     detail::Heap heap;
     detail::Asker asker(model);
     auto found = heap.call<feasible_WideningList>(feasible_try_Paving_widenings, &first.handle_,
                                                   detail::checked_calls(max_calls),
-                                                  detail::Asker::ask, &asker, feasible_IntOrNone{});
+                                                  detail::Asker::ask, &asker, aim);
     std::vector<Widening> widenings;
     for (std::size_t at = 0; at < found.size; at++) {
       const feasible_Widening &widening = found.data[at];
@@ -363,20 +405,26 @@ class Paving {
     return widenings;
   }
 
-  // Returns the whole paving behind one of those widenings. The model still predicts the withheld
-  // measurement, in its usual place.
-  Paving without(std::string_view name, const Model &model, std::int64_t max_calls) const {
-    const Paving first = *this;  // as in widenings
+  Paving withhold(std::string_view name, Aim aim, const Model &model,
+                  std::int64_t max_calls) const {
+    const Paving first = *this;  // as in sharpened
     detail::Asker asker(model);
     Paving rest;
     rest.handle_ = rest.heap_->call<feasible_Paving>(
         feasible_try_Paving_without, &first.handle_, position_of(name),
-        detail::checked_calls(max_calls), detail::Asker::ask, &asker, feasible_IntOrNone{});
+        detail::checked_calls(max_calls), detail::Asker::ask, &asker, aim);
     return rest;
   }
 
- private:
-  Paving() = default;
+  std::int64_t axis_of(std::string_view name) const {
+    feasible_UnknownSlice unknowns = feasible_Paving_unknowns(&handle_);
+    for (std::size_t at = 0; at < unknowns.size; at++) {
+      if (detail::to_string(unknowns.data[at].name) == name) return static_cast<std::int64_t>(at);
+    }
+    throw std::invalid_argument("no unknown is named \"" + std::string(name) + "\"");
+  }
+
+  Aim aim_at(std::string_view unknown) const { return {true, axis_of(unknown)}; }
 
   std::string name_at(std::size_t position) const {
     return detail::to_string(feasible_Paving_evidence(&handle_).data[position].name);

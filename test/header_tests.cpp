@@ -1,5 +1,6 @@
 // Tests what crosses between C++ and the library.
 #include <cmath>
+#include <ctime>
 #include <thread>
 #include <utility>
 
@@ -278,6 +279,94 @@ static void a_row_has_the_failed_calls_of_the_paving_behind_it() {
   CHECK(has_counts(rest.without("camera", model, 100).failed_calls(), 0, 0));
 }
 
+// The speed comes second, behind an unknown that's fixed.
+static Paving pave_with_no_calls() {
+  return Paving({{"mass", {3, 3}}, Unknown::evenly("speed", 0, 16, 16)},
+                {{"marks", {4.5, 10.5}}, {"camera", {2.5, 13.5}}}, direct_model, 0);
+}
+
+static std::vector<Range> speed_as_both(Ranges ranges) { return {ranges[1], ranges[1]}; }
+
+static std::string speeds(const Limits &limits) {
+  const Limit &speed = limits.value().at(1);
+  auto end = [](double value, bool is_settled) {
+    return std::to_string(static_cast<int>(value)) + (is_settled ? " settled" : " open");
+  };
+  return end(speed.range.low, speed.is_low_settled) + " to " +
+         end(speed.range.high, speed.is_high_settled);
+}
+
+static void sharpening_aims_at_the_unknown_that_was_named() {
+  const Paving first = pave_with_no_calls(), sharper = first.sharpened("speed", speed_as_both, 100);
+  CHECK(speeds(sharper.limits()) == "4 settled to 11 settled" && sharper.model_calls() == 12);
+  CHECK(speeds(first.limits()) == "0 open to 16 open" && first.region_count() == 1);
+  CHECK(speeds(first.sharpened("speed", speed_as_both, 4).limits()) == "0 open to 12 open");
+  CHECK(first.sharpened("mass", speed_as_both, 100).model_calls() < 12);
+
+  Paving failing = first.sharpened("speed", [](Ranges ranges) {
+    if (ranges[1].low == 0) throw std::domain_error("too slow");
+    return speed_as_both(ranges);
+  }, 100);
+  CHECK(has_counts(failing.failed_calls(), 5, 0));
+  CHECK(failing.failed_calls().first->reason == "too slow");
+}
+
+static void withholding_aims_at_the_unknown_that_was_named() {
+  const Paving sharper = pave_with_no_calls().sharpened("speed", speed_as_both, 100);
+  Paving rest = sharper.aimed_without("marks", "speed", speed_as_both, 100);
+  CHECK(speeds(rest.limits()) == "2 settled to 14 settled" && rest.model_calls() == 6);
+  CHECK(sharper.aimed_without("marks", "mass", speed_as_both, 100).model_calls() == 0);
+  CHECK(sharper.aimed_without("marks", "speed", speed_as_both, 5).model_calls() == 5);
+  CHECK(sharper.without("marks", speed_as_both, 100).model_calls() == 8);
+
+  std::vector<Widening> rows = sharper.aimed_widenings("speed", speed_as_both, 100);
+  CHECK(rows[0].withheld == "marks" && speeds(rows[0].limits) == "2 settled to 14 settled");
+  CHECK(rows[1].withheld == "camera" && speeds(rows[1].limits) == "4 settled to 11 settled");
+  CHECK(rows[0].tally.not_asked == 5);
+  CHECK(speeds(sharper.aimed_widenings("speed", speed_as_both, 5)[0].limits) ==
+        "2 settled to 14 open");
+}
+
+static void a_bad_aimed_search_is_refused_before_any_call() {
+  const Paving first = pave_with_no_calls(), sharper = first.sharpened("speed", speed_as_both, 100);
+  const Paving no_evidence({Unknown::evenly("speed", 0, 16, 16)}, {}, direct_model, 0);
+  int calls = 0;
+  const Model counting_model = [&](Ranges ranges) {
+    calls++;
+    return speed_as_both(ranges);
+  };
+  auto check = [&](const char *aim, const Model &model, int max_calls, std::string_view message) {
+    auto refusal = [](auto action) { return thrown_by<std::invalid_argument>(action); };
+    CHECK(refusal([&] { first.sharpened(aim, model, max_calls); }) == message);
+    CHECK(refusal([&] { sharper.aimed_without("marks", aim, model, max_calls); }) == message);
+    CHECK(refusal([&] { sharper.aimed_widenings(aim, model, max_calls); }) == message);
+    CHECK(refusal([&] { no_evidence.aimed_widenings(aim, model, max_calls); }) == message);
+  };
+  check("sped", counting_model, 100, "no unknown is named \"sped\"");
+  check("marks", counting_model, 100, "no unknown is named \"marks\"");
+  check("", counting_model, 100, "no unknown is named \"\"");
+  check("speed", counting_model, -1, "max_calls is negative");
+  check("speed", nullptr, 100, "the model is empty");
+  CHECK(calls == 0);
+}
+
+// Each end is held by hundreds of thousands of regions, so no call can afford to look at them all.
+static void a_million_calls_on_seven_unknowns_take_only_seconds() {
+  std::vector<Unknown> unknowns;
+  for (const char *name : {"speed", "a", "b", "c", "d", "e", "f"}) {
+    unknowns.push_back(Unknown::evenly(name, 0, 64, 64));
+  }
+  const Model model = [](Ranges ranges) { return std::vector<Range>{ranges[0]}; };
+  const std::clock_t start = std::clock();
+  Paving sharper =
+      Paving(unknowns, {{"marks", {22.5, 41.5}}}, model, 0).sharpened("speed", model, 1'000'000);
+  CHECK(std::clock() - start < 60 * CLOCKS_PER_SEC);
+
+  Limit speed = sharper.limits().value()[0];
+  CHECK(sharper.model_calls() == 1'000'000 && is_range(speed.range, 16, 48));
+  CHECK(!speed.is_low_settled && !speed.is_high_settled);
+}
+
 static void every_search_keeps_its_callers_rounding_for_the_model_and_afterward() {
   under_every_rounding([] {
     const std::vector<bool> callers = observed_rounding();
@@ -299,6 +388,12 @@ static void every_search_keeps_its_callers_rounding_for_the_model_and_afterward(
     paving.without("ann", untidy_model, 100);
     check_search();
     paving.widenings(untidy_model, 100);
+    check_search();
+    paving.aimed_without("ann", "x", untidy_model, 100);
+    check_search();
+    paving.aimed_widenings("x", untidy_model, 100);
+    check_search();
+    pave_speed(two_witness_model, 0).sharpened("speed", untidy_model, 100);
     check_search();
     CHECK(thrown_by<std::invalid_argument>([&] { pave_x({3, 2}); }) != "nothing was thrown");
     CHECK(observed_rounding() == callers);
@@ -324,6 +419,8 @@ static void a_lack_of_memory_throws_or_leaves_limits_that_hold() {
       CHECK(holds(paving.limits(), 4.5, 6.5));
       CHECK(holds(earlier.without("ann", patchy_model, 100).limits(), 4.5, 10.5));
       CHECK(holds(earlier.widenings(patchy_model, 100)[1].limits, 2.5, 6.5));
+      CHECK(holds(earlier.aimed_widenings("x", patchy_model, 100)[0].limits, 4.5, 10.5));
+      CHECK(holds(pave_speed(patchy_model, 0).sharpened("speed", patchy_model, 9).limits(), 3, 3));
       CHECK(region_at(paving, 15).failure == "the formulas don't hold at such a speed");
       CHECK(paving.failed_calls().first.value().reason == region_at(paving, 15).failure);
     } catch (const std::bad_alloc &) {
@@ -389,6 +486,14 @@ static void each_search_answers_for_its_arguments_as_they_were() {
   std::vector<Widening> widenings = paving.widenings(meddling_model, 100);
   CHECK(widenings[0].withheld == "ann" && are_witness_limits(widenings[0].limits, 4, 11));
   CHECK(widenings[1].withheld == "bo" && are_witness_limits(widenings[1].limits, 2, 7));
+
+  name = "x";
+  paving = pave_for_witnesses().without("ann", two_witness_model, 0);
+  CHECK(are_witness_limits(paving.sharpened(name, meddling_model, 100).limits(), 4, 11));
+
+  name = "x";
+  paving = pave_for_witnesses();
+  CHECK(are_witness_limits(paving.aimed_widenings(name, meddling_model, 100)[1].limits, 2, 7));
 }
 
 static void threads_may_share_a_paving_whose_model_failed() {
@@ -429,6 +534,20 @@ static void threads_may_share_a_paving() {
   }
 }
 
+static void threads_may_sharpen_one_paving() {
+  const Paving begun = pave_with_no_calls().sharpened("speed", speed_as_both, 4);
+  std::vector<std::jthread> threads;
+  for (int i = 0; i < 4; i++) {
+    threads.emplace_back([&] {
+      for (int round = 0; round < 200; round++) {
+        CHECK(begun.sharpened("speed", speed_as_both, 100).model_calls() == 8);
+        CHECK(begun.aimed_without("marks", "speed", speed_as_both, 100).model_calls() == 3);
+        CHECK(speeds(begun.limits()) == "0 open to 12 open");
+      }
+    });
+  }
+}
+
 int main() {
   limits_have_their_unknowns_names();
   limits_say_which_ends_are_settled();
@@ -449,6 +568,10 @@ int main() {
   a_call_that_threw_has_the_message_that_its_region_would();
   a_call_with_broken_bounds_says_what_was_wrong_with_them();
   a_row_has_the_failed_calls_of_the_paving_behind_it();
+  sharpening_aims_at_the_unknown_that_was_named();
+  withholding_aims_at_the_unknown_that_was_named();
+  a_bad_aimed_search_is_refused_before_any_call();
+  a_million_calls_on_seven_unknowns_take_only_seconds();
   every_search_keeps_its_callers_rounding_for_the_model_and_afterward();
   a_lack_of_memory_throws_or_leaves_limits_that_hold();
   a_measurement_is_withheld_by_name();
@@ -458,4 +581,5 @@ int main() {
   threads_may_share_a_paving_whose_model_failed();
   a_copy_outlives_its_original();
   threads_may_share_a_paving();
+  threads_may_sharpen_one_paving();
 }
