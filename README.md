@@ -35,6 +35,13 @@ without drag sled          64.75  to 74.50     0.53  to  0.78     1.00  to  1.63
 * The grid ends here, so values beyond it may fit too.
 
 Excluded: 30 to 55 km/h at friction 0.65 to 1 leaves 3.5 to 18.4 m of skid marks.
+
+Speed alone:
+all the evidence           68.00  to 74.50
+without skid marks         64.75  to 74.50
+without pickup at rest     68.00  to 74.50
+without toolbox at rest    68.00  to 77.25
+without drag sled          64.75  to 74.50
 ```
 
 ## Use it

@@ -7,9 +7,16 @@
 
 using namespace feasible;
 
-static void print_row(const std::string &title, const Limits &limits, const Tally &tally,
-                      const FailedCalls &failed) {
-  std::printf("%-24s%s\n", title.c_str(), report::row(limits, tally, failed).c_str());
+// Prints a row for the paving and one for each of its widenings, in the words that `row` gives.
+static void print_rows(const Paving &paving, const std::vector<Widening> &widenings, auto row) {
+  auto print = [](const std::string &title, const std::string &text) {
+    std::printf("%-24s%s\n", title.c_str(), text.c_str());
+  };
+  print("all the evidence", row(paving.limits(), paving.tally(), paving.failed_calls()));
+  for (const Widening &widening : widenings) {
+    print("without " + widening.withheld,
+          row(widening.limits, widening.tally, widening.failed_calls));
+  }
 }
 
 int main() {
@@ -24,11 +31,7 @@ int main() {
   std::printf("%-24s", "");
   for (const Unknown &unknown : unknowns) std::printf("%17s ", unknown.name.c_str());
   std::puts("");
-  print_row("all the evidence", paving.limits(), paving.tally(), paving.failed_calls());
-  for (const Widening &widening : paving.widenings(skid::predict, max_calls)) {
-    print_row("without " + widening.withheld, widening.limits, widening.tally,
-              widening.failed_calls);
-  }
+  print_rows(paving, paving.widenings(skid::predict, max_calls), report::row);
   std::puts("* The grid ends here, so values beyond it may fit too.");
 
   for (std::size_t index = 0; index < paving.region_count(); index++) {
@@ -37,4 +40,10 @@ int main() {
     std::printf("\n%s\n", report::exclusion(region).c_str());
     break;
   }
+
+  const std::string &speed = unknowns[0].name;
+  const Paving unasked(unknowns, skid::evidence, skid::predict, 0);
+  const Paving sharper = unasked.sharpened(speed, skid::predict, max_calls);
+  std::puts("\nSpeed alone:");
+  print_rows(sharper, sharper.aimed_widenings(speed, skid::predict, max_calls), report::speed_row);
 }

@@ -11,15 +11,34 @@
 namespace report {
 
 // Rounding to the nearest could show a narrower range than the one that was found.
+inline std::string column(const feasible::Limit &limit) {
+  return "  " + rounded_down("%6.2f", limit.range.low) + (limit.reaches_grid_low ? '*' : ' ') +
+         " to " + rounded_up("%5.2f", limit.range.high) + (limit.reaches_grid_high ? '*' : ' ');
+}
+
+inline std::string failed_cells_note(const feasible::Tally &tally) {
+  return tally.model_failed + tally.bad_bounds > 0 ? "  (the model failed in places)" : "";
+}
+
+inline std::string open_ends_note(const feasible::Limit &limit) {
+  if (limit.is_low_settled) return limit.is_high_settled ? "" : "  (high end open)";
+  return limit.is_high_settled ? "  (low end open)" : "  (both ends open)";
+}
+
+inline std::string failed_calls_note(const feasible::FailedCalls &failed) {
+  if (!failed.first) return "";
+  return "  (failed calls: " + std::to_string(failed.threw + failed.bad_bounds) +
+         "; first: " + failed.first->reason + ")";
+}
+
+inline const std::string nothing_fits = "  nothing on the grid fits";
+
 inline std::string findings(const feasible::Limits &limits, const feasible::Tally &tally) {
-  if (!limits) return "  nothing on the grid fits";
+  if (!limits) return nothing_fits;
 
   std::string text;
-  for (const feasible::Limit &limit : *limits) {
-    text += "  " + rounded_down("%6.2f", limit.range.low) + (limit.reaches_grid_low ? '*' : ' ');
-    text += " to " + rounded_up("%5.2f", limit.range.high) + (limit.reaches_grid_high ? '*' : ' ');
-  }
-  if (tally.model_failed + tally.bad_bounds > 0) text += "  (the model failed in places)";
+  for (const feasible::Limit &limit : *limits) text += column(limit);
+  text += failed_cells_note(tally);
   if (tally.not_asked > 0) text += "  (the calls ran out)";
   return text;
 }
@@ -27,10 +46,18 @@ inline std::string findings(const feasible::Limits &limits, const feasible::Tall
 // Failed calls are noted on any row, even one where nothing fits.
 inline std::string row(const feasible::Limits &limits, const feasible::Tally &tally,
                        const feasible::FailedCalls &failed) {
-  std::string text = findings(limits, tally);
-  if (!failed.first) return text;
-  return text + "  (failed calls: " + std::to_string(failed.threw + failed.bad_bounds) +
-         "; first: " + failed.first->reason + ")";
+  return findings(limits, tally) + failed_calls_note(failed);
+}
+
+// A row for a search that was aimed at the speed, which is the first unknown. Such a search leaves
+// regions unasked even with calls to spare, so it's the ends that say whether it finished.
+inline std::string speed_row(const feasible::Limits &limits, const feasible::Tally &tally,
+                             const feasible::FailedCalls &failed) {
+  if (!limits) return nothing_fits + failed_calls_note(failed);
+
+  const feasible::Limit &speed = limits->at(0);
+  return column(speed) + failed_cells_note(tally) + open_ends_note(speed) +
+         failed_calls_note(failed);
 }
 
 // Rounds a range inward, unless it's so narrow that its ends would then cross.

@@ -150,6 +150,26 @@ static void a_row_ends_with_its_failed_calls_whatever_else_it_says() {
   CHECK(report::row(std::nullopt, {}, failed) == "  nothing on the grid fits" + note);
 }
 
+static void a_speed_row_tells_of_open_ends_and_not_of_unasked_regions() {
+  auto limits = [](bool is_low_settled, bool is_high_settled) -> Limits {
+    return std::vector<Limit>{
+        {"speed", {68.129, 74.501}, true, false, is_low_settled, is_high_settled},
+        {"friction", {0.5, 0.75}, false, false, false, false}};
+  };
+  const std::string ends = "   68.12* to 74.51 ", note = "  (failed calls: 5; first: no data)";
+  Tally tally{};
+  tally.not_asked = 1;
+  CHECK(report::speed_row(limits(true, true), tally, {}) == ends);
+  CHECK(report::speed_row(limits(false, true), tally, {}) == ends + "  (low end open)");
+  CHECK(report::speed_row(limits(true, false), tally, {}) == ends + "  (high end open)");
+
+  const FailedCalls failed{2, 3, FailedCall{Fault::threw, {{0, 8}}, "no data"}};
+  tally.bad_bounds = 1;
+  CHECK(report::speed_row(limits(false, false), tally, failed) ==
+        ends + "  (the model failed in places)  (both ends open)" + note);
+  CHECK(report::speed_row(std::nullopt, {}, failed) == "  nothing on the grid fits" + note);
+}
+
 // Rounding any of these numbers to the nearest would make the sentence say too much.
 static void an_exclusion_says_no_more_than_the_model_did() {
   Region region{};
@@ -198,6 +218,7 @@ int main() {
   printing_neither_follows_nor_changes_its_callers_rounding();
   a_row_is_rounded_outward_and_shows_any_trouble();
   a_row_ends_with_its_failed_calls_whatever_else_it_says();
+  a_speed_row_tells_of_open_ends_and_not_of_unasked_regions();
   an_exclusion_says_no_more_than_the_model_did();
   an_exclusion_shows_a_fixed_unknown_as_it_was_given();
   an_exclusions_ranges_are_in_order_and_inside_the_region_however_narrow();

@@ -83,3 +83,9 @@ diff - $out/notes.txt <<'END'
 
 
 END
+
+# With few calls, the second table says which ends are open, and never that the calls ran out.
+run_edited accident.cpp "s/1'000'000/100/"
+sed '1,/^Speed alone:$/d' $out/edited.txt >$out/speed.txt
+sed -n '1s/^[^(]*//p; /ran out/p' $out/speed.txt >$out/first.txt
+echo '(both ends open)' | diff - $out/first.txt
