@@ -3,7 +3,10 @@
 
 must not panic
 
-import ./src/aiming { sharpen, unasked }
+import ./src/aiming {
+  adds_nothing, finished_ends_are_settled, has_real_answers, settled_ends_stay, sharpen, unasked,
+}
+import ./src/ends { is_settled }
 import ./src/evidence { Answer, Measurement }
 import ./src/failures { Calls, FailedCalls }
 import ./src/grid { Unknown, are_ranges_of, is_grid_cell, is_ruled, whole_box }
@@ -13,7 +16,9 @@ import ./src/search {
   Findings, Region, are_all_counted, ask, explore, has_model_always_worked, is_first_earliest,
   is_kept, is_judged, regions_at,
 }
-import ./src/summary { Limit, Tally, are_limits_of, encloses, is_tally_of, limits_of, tally_of }
+import ./src/summary {
+  Limit, Tally, are_limits_of, encloses, is_tally_of, keeps_settled_ends, limits_of, tally_of,
+}
 import ./src/withholding {
   is_ruled_out, is_withheld_from, keeps_answer, keeps_box, reopen, stays, withhold,
 }
@@ -116,8 +121,39 @@ export fn Paving.sharpened(
   model: fn([Range]) -> Answer,
 ) -> Paving {
   require axis < @unknowns.size, "there's no unknown at that position"
+  claim identical(result.unknowns, @unknowns) and identical(result.evidence, @evidence)
+  claim ask.calls.size == result.model_calls() and result.model_calls() <= max_calls
+
+  // The failed calls are as in Paving.new, and are only those of this search.
+  claim are_all_counted(result.failed_calls(), @evidence)
+  claim is_first_earliest(result.failed_calls(), @evidence)
+  claim (result.failed_calls().first is none) == has_model_always_worked(@evidence)
+
+  // No unknown's limits widen, no answer is dropped, and none is made up.
+  claim encloses(@limits(), result.limits())
+  claim every before in @regions {
+    if before.answer is not none { keeps_answer(result.regions, before) }
+  }
+
+  claim has_real_answers(result.regions, @regions, @unknowns)
+
+  // A settled end of any unknown is final.
+  claim keeps_settled_ends(result.limits(), @limits())
+
+  // It only stops early if both ends are settled, or nothing fits.
+  claim if result.model_calls() < max_calls and result.limits() is some(limits) {
+    limits[axis].is_low_settled and limits[axis].is_high_settled
+  }
 
   findings = sharpen(@regions, 0, axis, @unknowns, @evidence, max_calls, model)
+  proof finished_ends_are_settled(findings.regions, axis)
+  proof settled_ends_stay(
+    findings.regions,
+    @regions,
+    @unknowns,
+    limits_of(findings.regions, @unknowns),
+    @limits(),
+  )
   Paving {
     unknowns: @unknowns,
     evidence: @evidence,

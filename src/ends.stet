@@ -26,3 +26,18 @@ pub spec fn is_settled(regions: [Region], axis: Int, end: End) -> Bool {
     region.answer is not none and holds_end(region, regions, axis, end)
   }
 }
+
+// Whether an aimed search may ask about the region at that position on that end's turn. The
+// regions before first_askable are off limits.
+pub spec fn is_askable(
+  at: Int,
+  regions: [Region],
+  axis: Int,
+  end: End,
+  first_askable: Int,
+) -> Bool {
+  0 <= first_askable <= at < regions.size
+    and regions[at].answer is none
+    and holds_end(regions[at], regions, axis, end)
+    and not is_settled(regions, axis, end)
+}

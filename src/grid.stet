@@ -69,6 +69,12 @@ pub spec fn is_on_grid(box: [Span], unknowns: [Unknown]) -> Bool {
     and every axis in 0..box.size { box[axis].end < unknowns[axis].lines.size }
 }
 
+pub spec fn is_inside(box: [Span], outer: [Span]) -> Bool {
+  box.size == outer.size and every axis in 0..box.size {
+    outer[axis].start <= box[axis].start and box[axis].end <= outer[axis].end
+  }
+}
+
 pub spec fn are_ranges_of(ranges: [Range], box: [Span], unknowns: [Unknown]) -> Bool {
   is_on_grid(box, unknowns) and ranges.size == box.size and every axis in 0..box.size {
     identical(ranges[axis].low, unknowns[axis].lines[box[axis].start])
@@ -109,11 +115,7 @@ pub fn halves(box: [Span]) -> (List<Span>, List<Span>)? {
     }
   }
 
-  claim if result is some((lower, upper)) {
-    lower.size == box.size and upper.size == box.size and every axis in 0..box.size {
-      lower[axis].end <= box[axis].end and upper[axis].end <= box[axis].end
-    }
-  }
+  claim if result is some((lower, upper)) { is_inside(lower, box) and is_inside(upper, box) }
 
   axis = try box.find_max_by(span => span.end - span.start)
   Span { start, end } = box[axis]

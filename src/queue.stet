@@ -1,7 +1,10 @@
 // Finds the region to ask about next at one end of an unknown, without looking through them all.
 
-import ./ends { End }
+import ./ends { End, is_askable }
 import ./search { Region }
+
+// One end of the unknown at that position. The regions before first_askable mayn't be asked about.
+pub data Aim { axis: Size, end: End, first_askable: Size }
 
 // Among the regions that hold an end, one that was asked about comes first, since it settles that
 // end. One that mayn't be asked about comes last.
@@ -21,26 +24,18 @@ fn is_before(a: Entry, b: Entry) -> Bool {
   (a.depth, Int(a.standing), a.size, a.at) < (b.depth, Int(b.standing), b.size, b.at)
 }
 
-// Has an entry for each region that isn't excluded. When a region changes, its old entry stays
-// until it comes to the front. The regions before first_askable mayn't be asked about.
-pub type EndQueue { axis: Size, end: End, first_askable: Size, entries: Heap<Entry> }
-
-pub fn EndQueue.new(regions: [Region], axis: Size, end: End, first_askable: Size) -> EndQueue {
-  var queue = EndQueue { axis, end, first_askable, entries: Heap() }
-  for at in 0..regions.size { queue.add(regions[at], at) }
-  queue
-}
-
 // Returns none if the region is excluded.
-fn EndQueue.entry_of(self, region: Region, at: Size) -> Entry? {
+fn entry_of(region: Region, at: Size, aim: Aim) -> Entry? {
+  proved require aim.axis < region.box.size
+
   if region.verdict is :excluded(_) { return none }
 
-  span = region.box[@axis]
+  span = region.box[aim.axis]
   Entry {
-    depth: if @end is :low { span.start } else { -span.end },
+    depth: if aim.end is :low { span.start } else { -span.end },
     standing: if region.answer is not none {
       :asked
-    } else if at >= @first_askable {
+    } else if at >= aim.first_askable {
       :askable
     } else {
       :off_limits
@@ -50,15 +45,66 @@ fn EndQueue.entry_of(self, region: Region, at: Size) -> Entry? {
   }
 }
 
+// When a region changes, its old entry stays until it comes to the front.
+pub type EndQueue { pub readonly aim: Aim, entries: Heap<Entry> }
+  claim is_heap(@entries.items(), is_before)
+
+// Whether the queue has the region at that position as it now is, unless it's excluded.
+pub spec fn EndQueue.knows(self, region: Region, at: Size) -> Bool {
+  @aim.axis < region.box.size
+    and if entry_of(region, at, @aim) is some(entry) { @entries.items().has(entry) }
+}
+
+pub spec fn EndQueue.is_within(self, size: Int) -> Bool {
+  every entry in @entries.items() { entry.at < size }
+}
+
+pub spec fn EndQueue.is_up_to_date(self, regions: [Region]) -> Bool {
+  @is_within(regions.size) and every at, region in regions { @knows(region, at) }
+}
+
+pub fn EndQueue.new(regions: [Region], aim: Aim) -> EndQueue {
+  proved require every region in regions { aim.axis < region.box.size }
+  claim result.aim == aim and result.is_up_to_date(regions)
+
+  var queue = EndQueue { aim, entries: Heap() }
+  for at, region in regions {
+    invariant queue.aim == aim and queue.is_up_to_date(regions[..at])
+
+    queue.add(region, at)
+  }
+
+  queue
+}
+
 // Takes account of a region that's new at that position, or has changed.
 pub fn EndQueue.add(edit self, region: Region, at: Size) {
-  if @entry_of(region, at) is some(entry) { @entries.push(entry, is_before) }
+  proved require @aim.axis < region.box.size
+  claim @aim == old @aim and @knows(region, at)
+  claim every entry in (old @entries).items() { @entries.items().has(entry) }
+  claim every entry in @entries.items() { entry.at == at or (old @entries).items().has(entry) }
+
+  if entry_of(region, at, @aim) is some(entry) { @entries.push(entry, is_before) }
 }
 
 // Returns the position of the region to ask about, or none if the end has nothing to ask about.
 pub fn EndQueue.next(edit self, regions: [Region]) -> Size? {
+  proved require @is_up_to_date(regions)
+  claim @aim == old @aim and @is_up_to_date(regions)
+  claim if result is some(at) {
+    is_askable(at, regions, @aim.axis, @aim.end, @aim.first_askable)
+  } else {
+    every at in 0..regions.size {
+      not is_askable(at, regions, @aim.axis, @aim.end, @aim.first_askable)
+    }
+  }
+
   while @entries.peek() is some(front) {
-    if front == @entry_of(regions[front.at], front.at) {
+    decreases @entries.size
+    invariant @is_up_to_date(regions) and is_heap(@entries.items(), is_before)
+
+    if front == entry_of(regions[front.at], front.at, @aim) {
+      prove is_minimum(front, @entries.items(), is_before)
       return if front.standing is :askable { front.at } else { none }
     }
 

@@ -79,6 +79,27 @@ pub spec fn encloses(outer: List<Limit>?, inner: List<Limit>?) -> Bool {
   }
 }
 
+// Whether each end that was settled is still there, with the same value, and still settled.
+pub spec fn keeps_settled_ends(later: List<Limit>?, earlier: List<Limit>?) -> Bool {
+  limits = earlier else return true
+  every axis, before in limits {
+    if before.is_low_settled or before.is_high_settled {
+      later is some(after)
+        and axis < after.size
+        and (if before.is_low_settled {
+          after[axis].is_low_settled
+            and after[axis].range.low == before.range.low
+            and after[axis].reaches_grid_low == before.reaches_grid_low
+        })
+        and (if before.is_high_settled {
+          after[axis].is_high_settled
+            and after[axis].range.high == before.range.high
+            and after[axis].reaches_grid_high == before.reaches_grid_high
+        })
+    }
+  }
+}
+
 // Returns a Limit for each unknown, or none if every region is excluded.
 pub fn limits_of(regions: [Region], unknowns: [Unknown]) -> List<Limit>? {
   proved require every unknown in unknowns { is_ruled(unknown) }
