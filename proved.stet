@@ -6,7 +6,7 @@ import ./src/failures { Calls }
 import ./src/grid { Span, Unknown, are_ranges_of, holds, is_grid_cell }
 import ./src/problem { is_good_problem }
 import ./src/range { Range }
-import ./src/search { ask, is_kept }
+import ./src/search { Region, ask, is_kept }
 import ./src/summary { Limit }
 import ./src/withholding { is_withheld_from }
 
@@ -24,15 +24,24 @@ spec fn is_in_box(point: [F64], box: [Span], unknowns: [Unknown]) -> Bool {
   }
 }
 
-// Whether the usable bounds that the model gave for the regions around a point hold its true
-// outcomes.
+// Whether the region's bounds hold a point's true outcomes, if they're usable and it has the point.
+spec fn is_answer_true_at(
+  point: [F64],
+  outcomes: [F64],
+  region: Region,
+  unknowns: [Unknown],
+  evidence: [Measurement],
+) -> Bool {
+  if is_in_box(point, region.box, unknowns)
+      and region.answer is some(:bounds(bounds))
+      and is_usable(bounds, evidence) {
+    every at in 0..outcomes.size { bounds[at].has(outcomes[at]) }
+  }
+}
+
 spec fn is_model_true_at(point: [F64], outcomes: [F64], paving: Paving) -> Bool {
   every region in paving.regions() {
-    if is_in_box(point, region.box, paving.unknowns())
-        and region.answer is some(:bounds(bounds))
-        and is_usable(bounds, paving.evidence()) {
-      every at in 0..outcomes.size { bounds[at].has(outcomes[at]) }
-    }
+    is_answer_true_at(point, outcomes, region, paving.unknowns(), paving.evidence())
   }
 }
 
@@ -127,12 +136,115 @@ pub fn the_table_leaves_out_nothing_that_fits(
     is_model_true_at(point, outcomes, paving)
   }
 
-  widenings = paving.widenings(more_calls, model)
+  prove if is_possible and has_model_been_true_at(point, outcomes) and fits(outcomes, evidence) {
+    takes_in(paving.limits(), point, unknowns)
+  } by {
+    what_fits_is_never_left_out(paving, point, outcomes)
+  }
+
+  (
+    paving.limits(),
+    widenings_leave_out_nothing_that_fits(paving, more_calls, model, none, point, outcomes),
+  )
+}
+
+// Whether the point is on the paving's grid, and none of its answers so far is false there.
+spec fn is_sound_at(point: [F64], outcomes: [F64], paving: Paving) -> Bool {
+  is_in_starting_ranges(point, paving.unknowns())
+    and outcomes.size == paving.evidence().size
+    and is_model_true_at(point, outcomes, paving)
+}
+
+// A sharpened paving is as sound as the one before, so this holds for any series of searches.
+pub fn sharpening_leaves_out_nothing_that_fits(
+  paving: Paving,
+  axis: Size,
+  max_calls: Calls,
+  model: fn([Range]) -> Answer,
+  point: [F64],
+  outcomes: [F64],
+) -> Paving {
+  require axis < paving.unknowns().size
+  claim if is_sound_at(point, outcomes, paving) and has_model_been_true_at(point, outcomes) {
+    is_sound_at(point, outcomes, result)
+      and if fits(outcomes, paving.evidence()) {
+        takes_in(result.limits(), point, paving.unknowns())
+      }
+  }
+
+  sharper = paving.sharpened(axis, max_calls, model)
+  prove if is_sound_at(point, outcomes, paving) and has_model_been_true_at(point, outcomes) {
+    is_sound_at(point, outcomes, sharper)
+  }
+
+  prove if is_sound_at(point, outcomes, sharper) and fits(outcomes, sharper.evidence()) {
+    takes_in(sharper.limits(), point, sharper.unknowns())
+  } by {
+    what_fits_is_never_left_out(sharper, point, outcomes)
+  }
+
+  sharper
+}
+
+// So is one with a measurement withheld, whether or not that was aimed.
+pub fn withholding_leaves_out_nothing_that_fits(
+  paving: Paving,
+  withheld: Size,
+  max_calls: Calls,
+  model: fn([Range]) -> Answer,
+  aim: Size?,
+  point: [F64],
+  outcomes: [F64],
+) -> Paving {
+  require withheld < paving.evidence().size
+  require if aim is some(axis) { axis < paving.unknowns().size }
+  claim if is_sound_at(point, outcomes, paving) and has_model_been_true_at(point, outcomes) {
+    is_sound_at(point, outcomes, result)
+      and if fits_all_but(withheld, outcomes, paving.evidence()) {
+        takes_in(result.limits(), point, paving.unknowns())
+      }
+  }
+
+  rest = paving.without(withheld, max_calls, model, aim)
+  prove if is_sound_at(point, outcomes, paving) and has_model_been_true_at(point, outcomes) {
+    is_sound_at(point, outcomes, rest)
+  }
+
+  prove if fits_all_but(withheld, outcomes, paving.evidence()) { fits(outcomes, rest.evidence()) }
+  prove if is_sound_at(point, outcomes, rest) and fits(outcomes, rest.evidence()) {
+    takes_in(rest.limits(), point, rest.unknowns())
+  } by {
+    what_fits_is_never_left_out(rest, point, outcomes)
+  }
+
+  rest
+}
+
+// Each widening of any sound paving, aimed or not, takes in what fits the other measurements.
+pub fn widenings_leave_out_nothing_that_fits(
+  paving: Paving,
+  max_calls: Calls,
+  model: fn([Range]) -> Answer,
+  aim: Size?,
+  point: [F64],
+  outcomes: [F64],
+) -> List<Widening> {
+  spec unknowns = paving.unknowns()
+  spec evidence = paving.evidence()
+  spec is_sound = is_sound_at(point, outcomes, paving)
+  require if aim is some(axis) { axis < paving.unknowns().size }
+  claim result.size == evidence.size
+  claim if is_sound and has_model_been_true_at(point, outcomes) {
+    every withheld, widening in result {
+      if fits_all_but(withheld, outcomes, evidence) { takes_in(widening.limits, point, unknowns) }
+    }
+  }
+
+  widenings = paving.widenings(max_calls, model, aim)
   prove every Paving.without(_, withheld, _, _, _) returned rest {
     identical(rest.unknowns(), unknowns) and is_withheld_from(rest.evidence(), evidence, withheld)
   }
 
-  // Each answer behind a widening came from one search or the other, so it's true as well.
   prove every Paving.without(_, _, _, _, _) returned rest {
     every region in rest.regions() {
       (any before in paving.regions() {
@@ -146,8 +258,37 @@ pub fn the_table_leaves_out_nothing_that_fits(
     }
   }
 
+  prove every region: Region {
+    if is_sound and any before in paving.regions() {
+      before.box == region.box and identical(before.answer, region.answer)
+    } {
+      is_answer_true_at(point, outcomes, region, unknowns, evidence)
+    }
+  }
+
+  prove every ask(ranges, _) returned given {
+    every region: Region {
+      if is_sound
+          and has_model_been_true_at(point, outcomes)
+          and region.answer is some(answer)
+          and are_ranges_of(ranges, region.box, unknowns)
+          and identical(answer, given) {
+        is_answer_true_at(point, outcomes, region, unknowns, evidence)
+      }
+    }
+  }
+
+  // Each answer behind a widening came from one search or the other, so it's true as well.
   prove every Paving.without(_, _, _, _, _) returned rest {
-    if is_possible and has_model_been_true_at(point, outcomes) {
+    every region in rest.regions() {
+      if is_sound and has_model_been_true_at(point, outcomes) {
+        is_answer_true_at(point, outcomes, region, unknowns, evidence)
+      }
+    }
+  }
+
+  prove every Paving.without(_, _, _, _, _) returned rest {
+    if is_sound and has_model_been_true_at(point, outcomes) {
       is_model_true_at(point, outcomes, rest)
     }
   }
@@ -168,7 +309,7 @@ pub fn the_table_leaves_out_nothing_that_fits(
   }
 
   prove every Paving.without(_, withheld, _, _, _) returned rest {
-    if is_possible
+    if is_sound
         and has_model_been_true_at(point, outcomes)
         and fits_all_but(withheld, outcomes, evidence) {
       takes_in(rest.limits(), point, unknowns)
@@ -176,14 +317,14 @@ pub fn the_table_leaves_out_nothing_that_fits(
   }
 
   prove every withheld, widening in widenings {
-    if is_possible
+    if is_sound
         and has_model_been_true_at(point, outcomes)
         and fits_all_but(withheld, outcomes, evidence) {
       takes_in(widening.limits, point, unknowns)
     }
   }
 
-  (paving.limits(), widenings)
+  widenings
 }
 
 // A tally shows trouble just when a region has some: the model wasn't asked about it, or failed on

@@ -69,6 +69,7 @@ fn Turns.next(edit self, regions: [Region]) -> Size? {
   spec first_askable = (old @current).aim.first_askable
   proved require @is_up_to_date(regions, axis, first_askable)
   claim @is_up_to_date(regions, axis, first_askable)
+  claim if result is some(at) { at < regions.size }
   claim if result is some(at) {
     is_askable(at, regions, axis, :low, first_askable)
       or is_askable(at, regions, axis, :high, first_askable)

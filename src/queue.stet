@@ -91,6 +91,7 @@ pub fn EndQueue.add(edit self, region: Region, at: Size) {
 pub fn EndQueue.next(edit self, regions: [Region]) -> Size? {
   proved require @is_up_to_date(regions)
   claim @aim == old @aim and @is_up_to_date(regions)
+  claim if result is some(at) { at < regions.size }
   claim if result is some(at) {
     is_askable(at, regions, @aim.axis, @aim.end, @aim.first_askable)
   } else {
