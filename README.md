@@ -6,9 +6,9 @@ You give it a grid for each unknown, some named measurements, and a model. The m
 
 - **Excluded:** the bounds miss a named measurement entirely.
 - **Consistent:** the bounds lie inside every measurement.
-- **Undecided:** any other. It's a single cell whose bounds do neither or where the model failed, or else the calls ran out before its turn.
+- **Undecided:** any other. It's a single cell whose bounds do neither or where the model failed, or else the model wasn't asked about it, because the calls ran out or were aimed elsewhere.
 
-It reports outer limits for each unknown, which hold every region that isn't excluded, and how they widen when each measurement is withheld.
+It reports outer limits for each unknown, which hold every region that isn't excluded, and how they widen when each measurement is withheld. Each end of a limit is **settled** or **open**, and you can spend your calls on just the ends of one unknown.
 
 ## Build it
 You need Stet, a C compiler, and a C++20 compiler such as g++ 12.
@@ -91,41 +91,60 @@ int main() {
 - **The limits are only as true as the model's bounds,** and only speak of the grid that you give. A `Limit` says when it reaches an end of that grid. If you round one, or a predicted bound, round it outward, as the example does with examples/rounding.hpp.
 - **A model fails by throwing, or by giving broken bounds.** The region is split, and any cell where it still fails stays in the limits. A tally counts only those single cells, so it may show none even though the model failed every time.
 - **Read `failed_calls()` before you allow more calls.** It has how many calls threw, how many gave broken bounds, and the first that did either, with its kind, the ranges that the model was given and the reason. That's the message that was thrown, or the number of bounds returned and wanted, or the first measurement whose bound is broken. Each row of `widenings` has the same. They speak only of that search's own calls, so withholding starts again from none.
-- **Only `max_calls` ends a search early.** Throwing doesn't, and canceling the thread inside the model aborts the program.
+- **Only `max_calls` cuts a search short.** Throwing doesn't, and canceling the thread inside the model aborts the program.
 - **`max_calls` bounds the time and the memory.** If it runs out, the limits still hold but may be wider than they need be, and `tally().not_asked` isn't 0. With the example's model, 4 million calls took 2 s, and left 2 million regions of about 220 bytes each. Withholding a measurement makes a second set of regions, which is often larger.
-- **Withholding doesn't finish a search that was cut short.** What the first search's calls didn't reach stays in every row's limits, so a measurement can then seem to make no difference when it does. Before you say that one doesn't matter, check that `not_asked` is 0 in its row's tally.
+- **Withholding doesn't finish a search that was cut short.** What the first search's calls didn't reach stays in every row's limits, so a measurement can then seem to make no difference when it does. Before you say that one doesn't matter, check that both ends of the limit are settled, in its row and with all the evidence.
 - **To show the reasons,** `paving.region(i)` has a region's ranges, its verdict, the model's bounds and the measurement that they missed. `paving.without("drag sled", predict, max_calls)` gives the regions with that measurement withheld.
+
+## Aim at one unknown
+An ordinary search spreads its calls over the whole grid. If the question is about the speed, spend them on its two ends:
+
+```c++
+Paving sharper = Paving(unknowns, evidence, predict, 0).sharpened("speed", predict, max_calls);
+std::vector<Widening> rows = sharper.aimed_widenings("speed", predict, max_calls);
+Paving rest = sharper.aimed_without("drag sled", "speed", predict, max_calls);
+```
+
+- **A `Limit` has `is_low_settled` and `is_high_settled`,** after any search. An end is settled if the model was asked about a region that reaches it and isn't excluded. No sharpening can then move it. An open end still holds all that fits, but more calls may move it inward.
+- **Settled doesn't mean that the evidence set it.** A cell where the model failed settles an end too, and so does one at the end of the grid. So read `failed_calls()` and the grid's flags as well. A finer grid or tighter bounds may still give narrower limits.
+- **Any paving can be sharpened,** again and again, and for any unknown. Each time gives a new paving, which counts only its own calls and failed calls.
+- **`not_asked` needn't be 0 when an aimed search has finished,** since it passes by whatever doesn't hold an open end. The other unknowns' limits still hold, but may be wide.
+- **Aimed withholding doesn't ask about what the starting paving left unasked.** So sharpen first, or else sharpen what `aimed_without` returns.
 
 ## What's proved
 These hold for any grid, any evidence and any model that returns. They stop at the library's edge: the C++ header and the example are only tested.
 
-- Values on the grid that truly fit the evidence are inside the limits, as long as the bounds that the model gave around them are true. On the same terms, each row of `widenings` holds all the values that fit the other measurements, however few calls it's allowed.
-- A region is excluded only if the bounds that the model gave for that very region miss the measurement that its verdict points to, which is the first that they miss. It's consistent only if they lie inside all of them. It's undecided only if neither holds, and then it's a single cell unless the calls ran out.
-- An undecided region has the right reason: its bounds overlap, the model failed, its bounds were broken, or it wasn't asked about. A region goes unasked only when a search has spent all its calls.
+- Values on the grid that truly fit the evidence are inside the limits, as long as the bounds that the model gave around them are true. On the same terms, each row of `widenings` holds all the values that fit the other measurements, however few calls it's allowed. Both stay true after any series of sharpenings and withholdings, aimed or not.
+- A region is excluded only if the bounds that the model gave for that very region miss the measurement that its verdict points to, which is the first that they miss. It's consistent only if they lie inside all of them. It's undecided only if neither holds, and then it's a single cell unless it wasn't asked about.
+- An undecided region has the right reason: its bounds overlap, the model failed, its bounds were broken, or it wasn't asked about. A search with no aim leaves a region of its own unasked only when it has spent all its calls.
 - Each count in a tally is the number of regions with that verdict.
 - Each call of a search that throws or gives broken bounds is counted once, under the right kind, and no other call is, however few calls it's allowed.
 - A first failure is given just when a call failed. It's the earliest, with the ranges of that very call, and with its message, or its number of bounds and the number wanted, or the name of its first broken measurement. Putting those last two into words is only tested.
 - The limits hold every region that isn't excluded, including each undecided one, and each end is the end of such a region. They're absent only if every region is excluded.
 - A limit's flag for an end of the grid is set just when a region that isn't excluded has a cell at that end. So if it isn't set, and the model's bounds are true, no value at that end fits.
+- An end is called settled just when the model was asked about a region that holds it: one that isn't excluded, with no other such region further out.
 - Each cell of the grid is in exactly one region, and no region has any other cell.
-- All of that holds for the paving that `without` returns. The withheld measurement excludes nothing there, and neither `without` nor `widenings` ever narrows the limits. Each earlier region is still there, with the answer that it had, unless only the withheld measurement excluded it.
+- All of that holds for a sharpened paving. Sharpening keeps the grid and the evidence, never widens any unknown's limits, and keeps each region that had an answer, with that answer.
+- Sharpening never moves or reopens a settled end of any unknown. If it has calls left over, both ends of its own unknown are settled, or nothing fits.
+- It all holds for the paving that `without` returns too, with or without an aim. The withheld measurement excludes nothing there, and neither `without` nor `widenings` ever narrows the limits. Each earlier region is still there, with the answer that it had, unless only the withheld measurement excluded it.
 - `widenings` has a row for each measurement, in order, with the very limits, tally and failed calls of the paving that `without` made for that measurement.
-- No search calls the model more than `max_calls` times. `widenings` makes one search for each measurement, gives each your `max_calls`, and makes no other call.
+- No search calls the model more than `max_calls` times. `widenings` makes one search for each measurement, gives each your `max_calls` and any aim, and makes no other call.
 - A problem is accepted just when its names, grid lines and measurements are as NOTES.md says. `Unknown::evenly` accepts any finite range, lowest first, with one or more cells, and its lines begin and end exactly there.
 - The library doesn't panic on arguments that it accepts, though it can run out of memory.
 
 What these say of the model's calls and answers is proved of `ask`, a one-line function that calls the model. That `ask` is given your own model, that it passes each call on once and unchanged, and that nothing goes round it, are only tested.
 
 ## What's checked as it runs
-- The header refuses a negative `max_calls`, an empty model, a name that no measurement has and an index that no region has. The library refuses to withhold a position that has no measurement.
+- The header refuses a negative `max_calls`, an empty model, a name that no measurement or no unknown has, and an index that no region has. The library refuses to withhold a position that has no measurement, or to aim at one that has no unknown.
 
 ## What's only tested
 - The C++ header, which carries values across, looks up names and a region's ranges, turns the model's exceptions into failures, and gives each search its own copy of the arguments. The proofs rely on those not changing during a call.
 - Where a region is cut, and the order of the search. With calls to spare, the verdicts and limits are compared with a plain version that looks at every cell.
-- The wording of the reason for broken bounds, and the example's note of failed calls.
+- That an aimed search's calls are just those that the rules allow, with the ends taking turns, and that aimed withholding goes on as long as it has something to ask about. Each call is compared with a plain version that looks at every region.
+- The wording of the reason for broken bounds, and the example's notes of failed calls and open ends.
 - The spacing and order of the lines between `Unknown::evenly`'s ends, and which fault a refusal names.
 - That the model and its caller keep their rounding direction, and that a lack of memory doesn't abort the program.
 - The example's physics, against algebra and simulated accidents. Nothing checks that your own model's bounds are true.
 - The example's warnings and its rounding, which relies on a `printf` that follows the rounding direction, as glibc's does.
 
-test/hosts.sh builds and runs the C++ tests and both programs above, and compares the example's output with this page.
+test/hosts.sh builds and runs the C++ tests and the two whole programs above, and compares the example's output with this page.
