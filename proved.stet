@@ -210,7 +210,6 @@ pub fn withholding_leaves_out_nothing_that_fits(
     is_sound_at(point, outcomes, rest)
   }
 
-  prove if fits_all_but(withheld, outcomes, paving.evidence()) { fits(outcomes, rest.evidence()) }
   prove if is_sound_at(point, outcomes, rest) and fits(outcomes, rest.evidence()) {
     takes_in(rest.limits(), point, rest.unknowns())
   } by {

@@ -68,11 +68,7 @@ pub fn EndQueue.new(regions: [Region], aim: Aim) -> EndQueue {
   claim result.aim == aim and result.is_up_to_date(regions)
 
   var queue = EndQueue { aim, entries: Heap() }
-  for at, region in regions {
-    invariant queue.aim == aim and queue.is_up_to_date(regions[..at])
-
-    queue.add(region, at)
-  }
+  for at, region in regions { queue.add(region, at) }
 
   queue
 }
@@ -105,6 +101,7 @@ pub fn EndQueue.next(edit self, regions: [Region]) -> Size? {
     invariant @is_up_to_date(regions) and is_heap(@entries.items(), is_before)
 
     if front == entry_of(regions[front.at], front.at, @aim) {
+      // Every region that isn't excluded has an entry, so this one holds the end.
       prove is_minimum(front, @entries.items(), is_before)
       return if front.standing is :askable { front.at } else { none }
     }

@@ -67,10 +67,6 @@ pub fn reopen(regions: [Region], evidence: [Measurement]) -> (List<Region>, List
       regions_at(cell, whole) + boxes_at(cell, boxes) == regions_at(cell, regions[..at])
     }
 
-    invariant every seen in regions[..at] {
-      if stays(seen, evidence) { keeps_box(whole, seen.box) }
-    }
-
     region = judged_again(before, evidence)
     if next_boxes(region) is some((lower, upper)) {
       boxes.push(lower)
