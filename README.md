@@ -124,9 +124,10 @@ These hold for any grid, any evidence and any model that returns. They stop at t
 - A limit's flag for an end of the grid is set just when a region that isn't excluded has a cell at that end. So if it isn't set, and the model's bounds are true, no value at that end fits.
 - An end is called settled just when the model was asked about a region that holds it: one that isn't excluded, with no other such region further out.
 - Each cell of the grid is in exactly one region, and no region has any other cell.
-- All of that holds for a sharpened paving. Sharpening keeps the grid and the evidence, never widens any unknown's limits, and keeps each region that had an answer, with that answer.
+- All of that holds for the pavings that `sharpened`, `without` and `aimed_without` return.
+- Sharpening keeps the grid and the evidence, never widens any unknown's limits, and keeps each region that had an answer, with that answer.
 - Sharpening never moves or reopens a settled end of any unknown. If it has calls left over, both ends of its own unknown are settled, or nothing fits.
-- It all holds for the paving that `without` returns too, with or without an aim. The withheld measurement excludes nothing there, and neither `without` nor `widenings` ever narrows the limits. Each earlier region is still there, with the answer that it had, unless only the withheld measurement excluded it.
+- A withheld measurement excludes nothing, and neither `without` nor `widenings`, aimed or not, ever narrows the limits. Each earlier region is still there, with the answer that it had, unless only the withheld measurement excluded it.
 - `widenings` has a row for each measurement, in order, with the very limits, tally and failed calls of the paving that `without` made for that measurement.
 - No search calls the model more than `max_calls` times. `widenings` makes one search for each measurement, gives each your `max_calls` and any aim, and makes no other call.
 - A problem is accepted just when its names, grid lines and measurements are as NOTES.md says. `Unknown::evenly` accepts any finite range, lowest first, with one or more cells, and its lines begin and end exactly there.
