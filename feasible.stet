@@ -10,7 +10,7 @@ import ./src/ends { is_settled }
 import ./src/evidence { Answer, Measurement }
 import ./src/failures { Calls, FailedCalls }
 import ./src/grid { Unknown, are_ranges_of, is_grid_cell, is_ruled, whole_box }
-import ./src/problem { BadProblem, check_problem, is_good_problem }
+import ./src/problem { BadProblem, check_measurement, check_problem, is_good_problem }
 import ./src/range { Range }
 import ./src/search {
   Findings, Region, are_all_counted, ask, explore, has_model_always_worked, is_first_earliest,
@@ -240,6 +240,26 @@ export fn Paving.without(
     regions: take findings.regions,
     model_calls: findings.model_calls,
     failed_calls: findings.failed_calls,
+  }
+}
+
+// Returns the paving that results when the measurement at that position is given a new range. The
+// answers that the model has already given are judged again, and it isn't asked for any more.
+export fn Paving.corrected(self, position: Size, range: Range) -> Paving fails BadProblem {
+  require position < @evidence.size, "there's no measurement at that position"
+
+  var evidence = copy @evidence
+  evidence[position].range = range
+  check_measurement(evidence[position])
+
+  // The excluded regions are judged again too, since the new range may no longer miss their bounds.
+  (whole, boxes) = reopen(@regions, evidence)
+  Paving {
+    unknowns: @unknowns,
+    evidence,
+    regions: whole + boxes.map(box => unasked(box)),
+    model_calls: 0,
+    failed_calls: FailedCalls {},
   }
 }
 

@@ -44,10 +44,12 @@ pub fn check_problem(unknowns: [Unknown], evidence: [Measurement]) fails BadProb
     if not unknown.is_valid() { fail :bad_grid(unknown.name) }
   }
 
+  for measurement in evidence { check_measurement(measurement) }
+}
+
+pub fn check_measurement(measurement: Measurement) fails BadProblem {
   // Every prediction would miss a range whose ends were swapped.
-  for measurement in evidence {
-    if not measurement.range.is_valid() { fail :bad_measurement(measurement.name) }
-  }
+  if not measurement.range.is_valid() { fail :bad_measurement(measurement.name) }
 }
 
 fn check_names(names: [Text]) fails BadProblem {

@@ -1,4 +1,5 @@
-// Takes one measurement out of the evidence, and finds the regions that this opens up again.
+// Takes one measurement out of the evidence, and finds the regions that this, or any other change
+// to the evidence, opens up again.
 
 import ./evidence { Measurement, confirms, judge, rules_out }
 import ./grid { Span, is_one_cell }

@@ -7,15 +7,15 @@ import ../src/grid { Unknown }
 import ../src/range { Range }
 import ../src/summary { Limit, Tally }
 
-fn between(low: F64, high: F64) -> Range { Range { low, high } }
+pub fn between(low: F64, high: F64) -> Range { Range { low, high } }
 
 fn unit_grid(name: Str, cells: Size) -> Unknown {
   Unknown { name, lines: List.filled_by(cells + 1, at => F64(at)) }
 }
 
-fn speed_as_both(ranges: [Range]) -> Answer { :bounds([ranges[0], ranges[0]]) }
+pub fn speed_as_both(ranges: [Range]) -> Answer { :bounds([ranges[0], ranges[0]]) }
 
-fn pave(
+pub fn pave(
   max_calls: Size,
   marks: Range = between(4.5, 10.5),
   camera: Range = between(2.5, 13.5),
@@ -33,20 +33,20 @@ fn logged(ranges: [Range], edit log: List<Text>) -> Answer {
 }
 
 // Returns the new paving, and the speeds that the model was asked about.
-fn sharpen(paving: Paving, max_calls: Size = 100) -> (Paving, Text) {
+pub fn sharpen(paving: Paving, max_calls: Size = 100) -> (Paving, Text) {
   var log = List<Text>()
   sharper = paving.sharpened(0, max_calls, ranges => logged(ranges, edit log))
   (sharper, log.join(" "))
 }
 
-fn speeds(limits: List<Limit>?) -> Text {
+pub fn speeds(limits: List<Limit>?) -> Text {
   speed = (limits else return "nothing fits")[0]
   low = if speed.is_low_settled { "settled" } else { "open" }
   high = if speed.is_high_settled { "settled" } else { "open" }
   "{speed.range.low} {low} to {speed.range.high} {high}"
 }
 
-fn unasked_cells(paving: Paving) -> List<(Int, Int)> {
+pub fn unasked_cells(paving: Paving) -> List<(Int, Int)> {
   unasked = paving.regions().filter(region => region.verdict is :undecided(:not_asked))
   unasked.map(region => (Int(region.box[0].start), Int(region.box[0].end))).sorted()
 }
@@ -104,10 +104,10 @@ test "with seven unknowns, it dives for a cell that settles each end" {
 }
 
 // The positions of the measurements.
-const marks_at = 0
-const camera_at = 1
+pub const marks_at = 0
+pub const camera_at = 1
 
-fn withhold_aimed(paving: Paving, withheld: Size) -> (Paving, Text) {
+pub fn withhold_aimed(paving: Paving, withheld: Size) -> (Paving, Text) {
   var log = List<Text>()
   rest = paving.without(withheld, 100, ranges => logged(ranges, edit log), aim: 0)
   (rest, log.join(" "))
