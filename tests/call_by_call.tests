@@ -1,5 +1,6 @@
 // Compares aimed searches with a plain version of the ticket's rules, which looks at every region
-// before each call. Each test runs a drawn series of searches, each on the last one's paving.
+// before each call. Each test runs a drawn series of searches, each on the last one's paving,
+// which may be corrected first.
 
 import ../feasible { Paving }
 import ../src/evidence { Answer, Measurement }
@@ -15,8 +16,10 @@ type Position = Int where 0 <= it <= 2
 // A grid of whole numbers, x by y by z. The measurements are of x + y, x - y and z + x.
 data Case { cells: [Cells; 3], readings: [(Reading, Spread); 3], fails_at: Cells? }
 
-// With no measurement to withhold, it's a sharpening.
-data Step { withheld: Position?, axis: Position, max_calls: Allowance }
+data Correction { at: Position, low: Reading, spread: Spread }
+
+// With no measurement to withhold, it's a sharpening. Any correction comes before the search.
+data Step { correction: Correction?, withheld: Position?, axis: Position, max_calls: Allowance }
 
 fn Case.predict(self, ranges: [Range]) -> Answer {
   (x, y, z) = (ranges[0], ranges[1], ranges[2])
@@ -105,6 +108,14 @@ fn Plain.withhold(edit self, at: Int) {
   }
 }
 
+fn Plain.correct(edit self, correction: Correction) {
+  @case.readings[correction.at] = (correction.low, correction.spread)
+  @withheld.retain(at => at != correction.at)
+  for piece in replace(edit @pieces, []) {
+    if piece.state is :waiting { @pieces.push(piece) } else { @place(piece.ranges) }
+  }
+}
+
 fn Plain.holders(self, axis: Int, is_low: Bool) -> List<Piece> {
   kept = @pieces.filter(piece => piece.state is not :excluded)
   outermost = kept.min_by(piece => depth(piece.ranges[axis], is_low)) else return []
@@ -150,6 +161,15 @@ fn Plain.follow(edit self, calls: [List<Range>], step: Step) {
   }
 }
 
+fn Plain.expect_same(self, paving: Paving) {
+  pieces = pieces_of(paving)
+  expect pieces.size == @pieces.size and @pieces.all(piece => pieces.has(piece))
+  for axis, limit in paving.limits() else [] {
+    expect limit.is_low_settled == @is_settled(axis, true)
+    expect limit.is_high_settled == @is_settled(axis, false)
+  }
+}
+
 fn Case.predict_and_log(self, ranges: [Range], edit log: List<List<Range>>) -> Answer {
   log.push(ranges)
   @predict(ranges)
@@ -163,6 +183,13 @@ test "each call is one that the rules allow, and the regions and their ends foll
   var paving = case.pave(each(0, first_calls))
   var plain = Plain { case, pieces: pieces_of(paving) }
   for step in steps {
+    if step.correction is some(correction) {
+      Correction { at, low, spread } = correction
+      paving = paving.corrected(at, Range { low: F64(low), high: F64(low + spread) })
+      plain.correct(correction)
+      plain.expect_same(paving)
+    }
+
     var calls = List<List<Range>>()
     if step.withheld is some(at) {
       plain.withhold(at)
@@ -181,13 +208,8 @@ test "each call is one that the rules allow, and the regions and their ends foll
     }
 
     plain.follow(calls, step)
-    pieces = pieces_of(paving)
     expect paving.model_calls() == calls.size
-    expect pieces.size == plain.pieces.size and plain.pieces.all(piece => pieces.has(piece))
-    for axis, limit in paving.limits() else [] {
-      expect limit.is_low_settled == plain.is_settled(axis, true)
-      expect limit.is_high_settled == plain.is_settled(axis, false)
-    }
+    plain.expect_same(paving)
   }
 }
 

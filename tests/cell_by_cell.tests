@@ -137,6 +137,30 @@ test "with few calls, a cell has the plain verdict or is undecided" (case: Case,
   }
 }
 
+test "corrections and then sharpening end where starting again would" (
+  case: Case,
+  first_calls: Allowance,
+  readings: [(Reading, Spread); 3],
+) {
+  var paving = case.pave(each(first_calls, 1000)), revised = case
+  for at, reading in readings {
+    revised.readings[at] = reading
+    paving = paving.corrected(at, revised.evidence()[at].range)
+    for x in 0..case.width {
+      for y in 0..case.height {
+        kinds = kinds_at(paving, x, y)
+        expect kinds == [revised.plain_kind(x, y, none)] or kinds == [Kind.undecided]
+      }
+    }
+
+    for axis in 0..2 {
+      paving = paving.sharpened(axis, 1000, ranges => case.predict(ranges))
+    }
+
+    expect paving.limits() == revised.plain_limits(none)
+  }
+}
+
 // The claims count the calls of `ask`, and can't see the model's own. These tests watch those.
 data Call { ranges: List<Range>, answer: Answer }
 
