@@ -68,7 +68,8 @@ struct Limit {
   bool reaches_grid_high;
 
   // An end is settled if the model was asked about a region that reaches it and isn't excluded,
-  // even if it failed there. It's then final. Otherwise it's open, and more calls may move it in.
+  // even if it failed there. It's then final for this evidence. Otherwise it's open, and more calls
+  // may move it in.
   bool is_low_settled = false;
   bool is_high_settled = false;
 
@@ -119,7 +120,7 @@ enum class Verdict {
   overlaps,      // They do neither, and the region is a single cell.
   model_failed,  // The model threw.
   bad_bounds,    // It gave the wrong number of bounds, or one with a NaN or swapped ends.
-  not_asked,     // The calls ran out before this region's turn, or an aimed search passed it by.
+  not_asked,     // The calls ran out, an aimed search passed it by, or a correction made it.
 };
 
 // The cells { start, end } of one unknown, not including end.
@@ -289,15 +290,10 @@ class Paving {
     }
 
     detail::Asker asker(model);
-    auto made = heap_->call<feasible_PavingOrBadProblem>(
+    adopt(heap_->call<feasible_PavingOrBadProblem>(
         feasible_try_Paving_new, feasible_UnknownSlice{lent_unknowns.data(), lent_unknowns.size()},
         feasible_MeasurementSlice{lent_evidence.data(), lent_evidence.size()},
-        detail::checked_calls(max_calls), detail::Asker::ask, &asker);
-    if (made.kind == feasible_PavingOrBadProblem_failed) {
-      auto message = heap_->call<feasible_Text>(feasible_try_BadProblem_message, &made.failed);
-      throw std::invalid_argument(detail::to_string(message));
-    }
-    handle_ = made.ok;
+        detail::checked_calls(max_calls), detail::Asker::ask, &asker));
   }
 
   // Declaring these rules out moves, which would leave a handle whose memory it doesn't own.
@@ -383,11 +379,31 @@ class Paving {
     return withhold(name, aim_at(unknown), model, max_calls);
   }
 
+  // Returns a new paving, in which that measurement has this range, even if it was withheld. Each
+  // region is judged again by the answer that it has, so an excluded one comes back if its bounds
+  // no longer miss any measurement. One that would now be split leaves two halves, not asked, so an
+  // end may be open until you sharpen it.
+  Paving corrected(std::string_view name, Range range) const {
+    Paving revised;
+    revised.adopt(revised.heap_->call<feasible_PavingOrBadProblem>(
+        feasible_try_Paving_corrected, &handle_, position_of(name), &range));
+    return revised;
+  }
+
  private:
   using Aim = feasible_IntOrNone;
   static constexpr Aim no_aim{};
 
   Paving() = default;
+
+  // Takes on the paving that was made in this one's heap, or throws the reason that none was.
+  void adopt(const feasible_PavingOrBadProblem &made) {
+    if (made.kind == feasible_PavingOrBadProblem_failed) {
+      auto message = heap_->call<feasible_Text>(feasible_try_BadProblem_message, &made.failed);
+      throw std::invalid_argument(detail::to_string(message));
+    }
+    handle_ = made.ok;
+  }
 
   std::vector<Widening> withhold_each(Aim aim, const Model &model, std::int64_t max_calls) const {
     const Paving first = *this;  // as in sharpened

@@ -28,7 +28,7 @@ pub type Doubt =
   // The model gave the wrong number of bounds, or one that holds no real number.
   | bad_bounds
   // The allowance of model calls ran out before this region's turn, or an aimed search passed it
-  // by.
+  // by, or it's half of a region that a correction split.
   | not_asked
 
 pub spec fn is_usable(bounds: [Range], evidence: [Measurement]) -> Bool {

@@ -350,6 +350,59 @@ static void a_bad_aimed_search_is_refused_before_any_call() {
   CHECK(calls == 0);
 }
 
+static void a_measurement_is_corrected_by_name_with_no_call() {
+  int calls = 0;
+  const Model model = [&](Ranges ranges) {
+    calls++;
+    if (ranges[0].low == 0) throw std::domain_error("too slow");
+    return two_witness_model(ranges);
+  };
+  const Paving first({Unknown::evenly("speed", 0, 16, 16)},
+                     {{"marks", {4.5, 10.5}}, {"camera", {2.5, 13.5}}}, model, 100);
+  const int first_calls = std::exchange(calls, 0);
+
+  Paving revised = first.corrected("camera", {5.5, 13.5});
+  CHECK(calls == 0 && revised.model_calls() == 0 && has_counts(revised.failed_calls(), 0, 0));
+  Region slow = region_at(revised, 4);
+  CHECK(slow.excluded_by == "camera" && is_range(slow.predicted.at(1), 4, 5));
+  CHECK(region_at(revised, 0).failure == "too slow");
+  CHECK(region_at(first.corrected("marks", {5.5, 10.5}), 4).excluded_by == "marks");
+
+  CHECK(region_at(first, 4).verdict == Verdict::overlaps);
+  CHECK(first.model_calls() == first_calls && has_counts(first.failed_calls(), 5, 0));
+}
+
+static void a_corrected_paving_outlives_its_original_and_can_be_searched() {
+  Paving paving = pave_with_no_calls().sharpened("speed", speed_as_both, 100);
+  paving = paving.corrected("marks", {4.5, 12.5});
+  CHECK(speeds(paving.limits()) == "4 settled to 16 open");
+
+  paving = paving.sharpened("speed", speed_as_both, 100);
+  CHECK(speeds(paving.limits()) == "4 settled to 13 settled");
+
+  paving = paving.without("marks", speed_as_both, 100);
+  CHECK(speeds(paving.limits()) == "2 settled to 14 settled");
+  CHECK(speeds(paving.corrected("marks", {4.5, 10.5}).limits()) == "4 settled to 11 settled");
+}
+
+static void a_bad_correction_is_refused() {
+  using Invalid = std::invalid_argument;
+  const Paving first = pave_x({2.5, 6.5});
+  for (Range range : {Range{9, 6}, {NAN, 6}, {6, NAN}, {-INFINITY, -INFINITY}}) {
+    const std::string refusal = thrown_by<Invalid>([&] { first.corrected("ruler", range); });
+    CHECK(refusal == "the range of the measurement \"ruler\" holds no number");
+    CHECK(refusal == thrown_by<Invalid>([&] { pave_x(range); }));
+  }
+  for (std::string name : {"rule", "x", ""}) {
+    for (Range range : {Range{6, 9}, {9, 6}}) {
+      CHECK(thrown_by<Invalid>([&] { first.corrected(name, range); }) ==
+            "no measurement is named \"" + name + "\"");
+    }
+  }
+  CHECK(is_range(first.limits().value()[0].range, 2, 7));
+  CHECK(pave_with_no_calls().corrected("marks", {5.5, INFINITY}).region_count() == 1);
+}
+
 // Each end is held by hundreds of thousands of regions, so no call can afford to look at them all.
 static void a_million_calls_on_seven_unknowns_take_only_seconds() {
   std::vector<Unknown> unknowns;
@@ -365,6 +418,9 @@ static void a_million_calls_on_seven_unknowns_take_only_seconds() {
   Limit speed = sharper.limits().value()[0];
   CHECK(sharper.model_calls() == 1'000'000 && is_range(speed.range, 16, 48));
   CHECK(!speed.is_low_settled && !speed.is_high_settled);
+
+  CHECK(is_range(sharper.corrected("marks", {22.5, 50}).limits().value()[0].range, 16, 64));
+  CHECK(std::clock() - start < 60 * CLOCKS_PER_SEC);
 }
 
 static void every_search_keeps_its_callers_rounding_for_the_model_and_afterward() {
@@ -395,6 +451,8 @@ static void every_search_keeps_its_callers_rounding_for_the_model_and_afterward(
     check_search();
     pave_speed(two_witness_model, 0).sharpened("speed", untidy_model, 100);
     check_search();
+    paving.corrected("ann", {3.5, 6.5});
+    CHECK(observed_rounding() == callers);
     CHECK(thrown_by<std::invalid_argument>([&] { pave_x({3, 2}); }) != "nothing was thrown");
     CHECK(observed_rounding() == callers);
   });
@@ -421,6 +479,7 @@ static void a_lack_of_memory_throws_or_leaves_limits_that_hold() {
       CHECK(holds(earlier.widenings(patchy_model, 100)[1].limits, 2.5, 6.5));
       CHECK(holds(earlier.aimed_widenings("x", patchy_model, 100)[0].limits, 4.5, 10.5));
       CHECK(holds(pave_speed(patchy_model, 0).sharpened("speed", patchy_model, 9).limits(), 3, 3));
+      CHECK(holds(earlier.corrected("ann", {2.5, 8.5}).limits(), 4.5, 8.5));
       CHECK(region_at(paving, 15).failure == "the formulas don't hold at such a speed");
       CHECK(paving.failed_calls().first.value().reason == region_at(paving, 15).failure);
     } catch (const std::bad_alloc &) {
@@ -548,6 +607,20 @@ static void threads_may_sharpen_one_paving() {
   }
 }
 
+static void threads_may_correct_one_paving() {
+  const Paving paving = pave_for_witnesses();
+  std::vector<std::jthread> threads;
+  for (int high = 7; high <= 10; high++) {
+    threads.emplace_back([&, high] {
+      for (int round = 0; round < 200; round++) {
+        Paving revised = paving.corrected("ann", {2.5, high - 0.5});
+        CHECK(are_witness_limits(revised.sharpened("x", two_witness_model, 9).limits(), 4, high));
+        CHECK(are_witness_limits(paving.limits(), 4, 7));
+      }
+    });
+  }
+}
+
 int main() {
   limits_have_their_unknowns_names();
   limits_say_which_ends_are_settled();
@@ -571,6 +644,9 @@ int main() {
   sharpening_aims_at_the_unknown_that_was_named();
   withholding_aims_at_the_unknown_that_was_named();
   a_bad_aimed_search_is_refused_before_any_call();
+  a_measurement_is_corrected_by_name_with_no_call();
+  a_corrected_paving_outlives_its_original_and_can_be_searched();
+  a_bad_correction_is_refused();
   a_million_calls_on_seven_unknowns_take_only_seconds();
   every_search_keeps_its_callers_rounding_for_the_model_and_afterward();
   a_lack_of_memory_throws_or_leaves_limits_that_hold();
@@ -582,4 +658,5 @@ int main() {
   a_copy_outlives_its_original();
   threads_may_share_a_paving();
   threads_may_sharpen_one_paving();
+  threads_may_correct_one_paving();
 }
