@@ -4,12 +4,13 @@
 must not panic
 
 import ./src/aiming {
-  adds_nothing, finished_ends_are_settled, has_real_answers, settled_ends_stay, sharpen, unasked,
+  adds_nothing, finished_ends_are_settled, has_real_answers, has_unasked, settled_ends_stay,
+  sharpen, unasked,
 }
 import ./src/ends { is_settled }
-import ./src/evidence { Answer, Measurement }
+import ./src/evidence { Answer, Measurement, has_new_range }
 import ./src/failures { Calls, FailedCalls }
-import ./src/grid { Unknown, are_ranges_of, is_grid_cell, is_ruled, whole_box }
+import ./src/grid { Unknown, are_ranges_of, halves, is_grid_cell, is_ruled, whole_box }
 import ./src/problem { BadProblem, check_measurement, check_problem, is_good_problem }
 import ./src/range { Range }
 import ./src/search {
@@ -247,6 +248,34 @@ export fn Paving.without(
 // answers that the model has already given are judged again, and it isn't asked for any more.
 export fn Paving.corrected(self, position: Size, range: Range) -> Paving fails BadProblem {
   require position < @evidence.size, "there's no measurement at that position"
+  claim succeeds == range.is_valid()
+  claim if succeeds { identical(result.unknowns, @unknowns) }
+  claim if succeeds { has_new_range(result.evidence, @evidence, position, range) }
+
+  claim ask never called
+  claim if succeeds {
+    result.model_calls() == 0 and result.failed_calls() == FailedCalls {}
+  }
+
+  // No answer is made up.
+  claim if succeeds {
+    every region in result.regions {
+      if region.answer is not none { keeps_answer(@regions, region) }
+    }
+  }
+
+  // No work is lost: a region keeps its answer, or its lack of one, unless a search would split it.
+  claim if succeeds {
+    every before in @regions {
+      if stays(before, result.evidence) or is_ruled_out(before, result.evidence) {
+        keeps_answer(result.regions, before)
+      } else {
+        halves(before.box) is some((lower, upper))
+          and has_unasked(result.regions, lower)
+          and has_unasked(result.regions, upper)
+      }
+    }
+  }
 
   var evidence = copy @evidence
   evidence[position].range = range

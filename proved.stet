@@ -219,6 +219,36 @@ pub fn withholding_leaves_out_nothing_that_fits(
   rest
 }
 
+// So is a corrected one, whatever the new range. A value that didn't fit before, and was excluded
+// for that, is inside the limits again if it fits the corrected evidence.
+pub fn correcting_leaves_out_nothing_that_fits(
+  paving: Paving,
+  position: Size,
+  range: Range,
+  point: [F64],
+  outcomes: [F64],
+) -> Paving {
+  require position < paving.evidence().size
+  claim succeeds == range.is_valid()
+  claim if succeeds and is_sound_at(point, outcomes, paving) {
+    is_sound_at(point, outcomes, result)
+      and if range.has(outcomes[position]) and fits_all_but(position, outcomes, paving.evidence()) {
+        takes_in(result.limits(), point, paving.unknowns())
+      }
+  }
+
+  revised = paving.corrected(position, range)
+  prove if is_sound_at(point, outcomes, paving) { is_sound_at(point, outcomes, revised) }
+
+  prove if is_sound_at(point, outcomes, revised) and fits(outcomes, revised.evidence()) {
+    takes_in(revised.limits(), point, revised.unknowns())
+  } by {
+    what_fits_is_never_left_out(revised, point, outcomes)
+  }
+
+  revised
+}
+
 // Each widening of any sound paving, aimed or not, takes in what fits the other measurements.
 pub fn widenings_leave_out_nothing_that_fits(
   paving: Paving,

@@ -16,6 +16,10 @@ pub fn unasked(take box: List<Span>) -> Region {
   Region { box, answer: none, verdict: :undecided(:not_asked) }
 }
 
+pub spec fn has_unasked(regions: [Region], box: [Span]) -> Bool {
+  any region in regions { region.box == box and region.answer is none }
+}
+
 // Whether each region that counts toward the limits lies inside an earlier one that did.
 pub spec fn adds_nothing(regions: [Region], earlier: [Region]) -> Bool {
   every region in regions {

@@ -5,6 +5,19 @@ import ./range { Range }
 // One piece of evidence. The true value is known to lie in the range.
 pub data Measurement { name: Text, range: Range }
 
+// Whether the two lists differ only in the range of the measurement at that position.
+pub spec fn has_new_range(
+  after: [Measurement],
+  before: [Measurement],
+  position: Int,
+  range: Range,
+) -> Bool {
+  after.size == before.size and every at in 0..before.size {
+    after[at].name == before[at].name
+      and identical(after[at].range, if at == position { range } else { before[at].range })
+  }
+}
+
 // What the model says of a region.
 pub type Answer =
   // A range for each measurement, in order, that holds whatever any point of the region predicts.

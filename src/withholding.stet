@@ -1,16 +1,13 @@
 // Takes one measurement out of the evidence, and finds the regions that this, or any other change
 // to the evidence, opens up again.
 
-import ./evidence { Measurement, confirms, judge, rules_out }
-import ./grid { Span, is_one_cell }
+import ./evidence { Measurement, confirms, has_new_range, judge, rules_out }
+import ./grid { Span, halves, is_one_cell }
 import ./range { any_value }
 import ./search { Region, boxes_at, is_kept, next_boxes, regions_at }
 
 pub spec fn is_withheld_from(after: [Measurement], before: [Measurement], withheld: Int) -> Bool {
-  after.size == before.size and every at in 0..before.size {
-    after[at].name == before[at].name
-      and identical(after[at].range, if at == withheld { any_value } else { before[at].range })
-  }
+  has_new_range(after, before, withheld, any_value)
 }
 
 // The withheld measurement stays in the list, so that the model's bounds still line up with it.
@@ -60,6 +57,12 @@ pub fn reopen(regions: [Region], evidence: [Measurement]) -> (List<Region>, List
 
   claim every before in regions {
     if stays(before, evidence) or is_ruled_out(before, evidence) { keeps_answer(result.0, before) }
+  }
+
+  claim every before in regions {
+    if not stays(before, evidence) and not is_ruled_out(before, evidence) {
+      halves(before.box) is some((lower, upper)) and result.1.has(lower) and result.1.has(upper)
+    }
   }
 
   var whole = List<Region>(), boxes = List<List<Span>>()
