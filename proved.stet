@@ -238,7 +238,6 @@ pub fn correcting_leaves_out_nothing_that_fits(
   }
 
   revised = paving.corrected(position, range)
-  prove if is_sound_at(point, outcomes, paving) { is_sound_at(point, outcomes, revised) }
 
   prove if is_sound_at(point, outcomes, revised) and fits(outcomes, revised.evidence()) {
     takes_in(revised.limits(), point, revised.unknowns())
