@@ -6,9 +6,9 @@ You give it a grid for each unknown, some named measurements, and a model. The m
 
 - **Excluded:** the bounds miss a named measurement entirely.
 - **Consistent:** the bounds lie inside every measurement.
-- **Undecided:** any other. It's a single cell whose bounds do neither or where the model failed, or else the model wasn't asked about it, because the calls ran out or were aimed elsewhere.
+- **Undecided:** any other. It's a single cell whose bounds do neither or where the model failed, or else the model wasn't asked about it, because the calls ran out or were aimed elsewhere, or a correction has just split it off.
 
-It reports outer limits for each unknown, which hold every region that isn't excluded, and how they widen when each measurement is withheld. Each end of a limit is **settled** or **open**, and you can spend your calls on just the ends of one unknown.
+It reports outer limits for each unknown, which hold every region that isn't excluded, and how they widen when each measurement is withheld. Each end of a limit is **settled** or **open**, and you can spend your calls on just the ends of one unknown. If a measurement turns out to be wrong, you can correct it without starting again.
 
 ## Build it
 You need Stet, a C compiler, and a C++20 compiler such as g++ 12.
@@ -111,10 +111,24 @@ Paving rest = sharper.aimed_without("drag sled", "speed", predict, max_calls);
 - **`not_asked` needn't be 0 when an aimed search has finished,** since it passes by whatever doesn't hold an open end. The other unknowns' limits still hold, but may be wide.
 - **Aimed withholding doesn't ask about what the starting paving left unasked.** So sharpen first, or else sharpen what `aimed_without` returns.
 
+## Correct a measurement
+When the lab sends a new figure, give the paving that measurement's name and its new range. The answers that you've paid for are judged again, and the model isn't called:
+
+```c++
+Paving revised = paving.corrected("skid marks", {27, 30});
+Paving sharper = revised.sharpened("speed", predict, max_calls);
+```
+
+- **An excluded region stays excluded as long as its bounds miss some measurement.** If the new range meets them, and they miss no other, the region counts again, since speeds in it may now fit. So the limits can widen as well as narrow.
+- **An end that was settled may move, or be open again.** A region that a search would now split gives way to its two halves, not asked. Sharpen the new paving before you report it or withhold from it, since withholding doesn't ask about those halves.
+- **It's a paving like any other,** and the first one doesn't change. It counts no calls and no failed calls, though a cell where the model failed is still there with its message.
+- **Correcting a withheld measurement puts it back in use.** Correcting another leaves it withheld.
+- **It makes a second set of regions.** With seven unknowns, correcting 670,000 regions took 0.4 s and 150 MB more.
+
 ## What's proved
 These hold for any grid, any evidence and any model that returns. They stop at the library's edge: the C++ header and the example are only tested.
 
-- Values on the grid that truly fit the evidence are inside the limits, as long as the bounds that the model gave around them are true. On the same terms, each row of `widenings` holds all the values that fit the other measurements, however few calls it's allowed. Both stay true after any series of sharpenings and withholdings, aimed or not.
+- Values on the grid that truly fit the evidence are inside the limits, as long as the bounds that the model gave around them are true. On the same terms, each row of `widenings` holds all the values that fit the other measurements, however few calls it's allowed. Both stay true after any series of sharpenings, corrections and withholdings, aimed or not. After a correction, it's the corrected evidence that counts.
 - A region is excluded only if the bounds that the model gave for that very region miss the measurement that its verdict points to, which is the first that they miss. It's consistent only if they lie inside all of them. It's undecided only if neither holds, and then it's a single cell unless it wasn't asked about.
 - An undecided region has the right reason: its bounds overlap, the model failed, its bounds were broken, or it wasn't asked about. A search with no aim leaves a region of its own unasked only when it has spent all its calls.
 - Each count in a tally is the number of regions with that verdict.
@@ -124,11 +138,14 @@ These hold for any grid, any evidence and any model that returns. They stop at t
 - A limit's flag for an end of the grid is set just when a region that isn't excluded has a cell at that end. So if it isn't set, and the model's bounds are true, no value at that end fits.
 - An end is called settled just when the model was asked about a region that holds it: one that isn't excluded, with no other such region further out.
 - Each cell of the grid is in exactly one region, and no region has any other cell.
-- All of that holds for the pavings that `sharpened`, `without` and `aimed_without` return.
+- All of that holds for the pavings that `sharpened`, `without`, `aimed_without` and `corrected` return.
 - Sharpening keeps the grid and the evidence, never widens any unknown's limits, and keeps each region that had an answer, with that answer.
 - Sharpening never moves or reopens a settled end of any unknown. If it has calls left over, both ends of its own unknown are settled, or nothing fits.
 - A withheld measurement excludes nothing, and neither `without` nor `widenings`, aimed or not, ever narrows the limits. Each earlier region is still there, with the answer that it had, unless only the withheld measurement excluded it.
 - `widenings` has a row for each measurement, in order, with the very limits, tally and failed calls of the paving that `without` made for that measurement.
+- A correction changes just that measurement's range, and keeps the grid. It makes no call, counts no calls and no failed calls, and each answer in the new paving is the one that the same region had before.
+- After a correction, each earlier region is still there with its answer, or still not asked, unless its answer now decides nothing and it has more than one cell. Then its two halves are there, not asked. So a region whose bounds still miss a measurement stays excluded.
+- A correction is accepted just when its range holds some real number.
 - No search calls the model more than `max_calls` times. `widenings` makes one search for each measurement, gives each your `max_calls` and any aim, and makes no other call.
 - A problem is accepted just when its names, grid lines and measurements are as NOTES.md says. `Unknown::evenly` accepts any finite range, lowest first, with one or more cells, and its lines begin and end exactly there.
 - The library doesn't panic on arguments that it accepts, though it can run out of memory.
@@ -136,12 +153,13 @@ These hold for any grid, any evidence and any model that returns. They stop at t
 What these say of the model's calls and answers is proved of `ask`, a one-line function that calls the model. That `ask` is given your own model, that it passes each call on once and unchanged, and that nothing goes round it, are only tested.
 
 ## What's checked as it runs
-- The header refuses a negative `max_calls`, an empty model, a name that no measurement or no unknown has, and an index that no region has. The library refuses to withhold a position that has no measurement, or to aim at one that has no unknown.
+- The header refuses a negative `max_calls`, an empty model, a name that no measurement or no unknown has, and an index that no region has. The library refuses to withhold or correct a position that has no measurement, or to aim at one that has no unknown.
 
 ## What's only tested
 - The C++ header, which carries values across, looks up names and a region's ranges, turns the model's exceptions into failures, and gives each search its own copy of the arguments. The proofs rely on those not changing during a call.
+- That a paving that you've corrected is unchanged in C++, even with several threads at work. Inside the library, the compiler only lets a correction read it.
 - Where a region is cut, and the order of the search. With calls to spare, the verdicts and limits are compared with a plain version that looks at every cell.
-- That an aimed search's calls are just those that the rules allow, with the ends taking turns, and that aimed withholding goes on as long as it has something to ask about. Each call is compared with a plain version that looks at every region.
+- That an aimed search's calls are just those that the rules allow, with the ends taking turns, and that aimed withholding goes on as long as it has something to ask about. Each call is compared with a plain version that looks at every region, with corrections among the searches.
 - The wording of the reason for broken bounds, and the example's notes of failed calls and open ends.
 - The spacing and order of the lines between `Unknown::evenly`'s ends, and which fault a refusal names.
 - That the model and its caller keep their rounding direction, and that a lack of memory doesn't abort the program.
