@@ -10,7 +10,7 @@ import ./src/aiming {
 import ./src/ends { is_settled }
 import ./src/evidence { Answer, Measurement, has_new_range }
 import ./src/failures { Calls, FailedCalls }
-import ./src/grid { Unknown, are_ranges_of, halves, is_grid_cell, is_on_grid, is_ruled, whole_box }
+import ./src/grid { Unknown, are_ranges_of, halves, is_grid_cell, is_ruled, whole_box }
 import ./src/problem { BadProblem, check_measurement, check_problem, is_good_problem }
 import ./src/range { Range }
 import ./src/search {
@@ -227,9 +227,8 @@ export fn Paving.without(
 
   (unchanged, boxes) = reopen(@regions, evidence)
 
-  // Both kinds of search need these two facts, which otherwise take a long search to find.
+  // Both kinds of search rest on this, which the prover is otherwise slow to find.
   prove every region in unchanged { is_judged(region, @unknowns, evidence) }
-  prove every box in boxes { is_on_grid(box, @unknowns) }
 
   findings = if aim is some(axis) {
     first_reopened = unchanged.size
