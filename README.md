@@ -88,7 +88,7 @@ int main() {
 }
 ```
 
-- **The limits are only as true as the model's bounds,** and only speak of the grid that you give. A `Limit` says when it reaches an end of that grid. If you round one, or a predicted bound, round it outward, as the example does with examples/rounding.hpp.
+- **The limits are only as true as the model's bounds,** and only speak of the grid that you give. A `Limit` says when it reaches an end of its own unknown's grid. Read every unknown's flags, since another unknown's grid can set a limit too. In this program, with the drag sled withheld, it's the friction's grid that limits the speed. If you round a limit, or a predicted bound, round it outward, as the example does with examples/rounding.hpp.
 - **A model fails by throwing, or by giving broken bounds.** The region is split, and any cell where it still fails stays in the limits. A tally counts only those single cells, so it may show none even though the model failed every time.
 - **Read `failed_calls()` before you allow more calls.** It has how many calls threw, how many gave broken bounds, and the first that did either, with its kind, the ranges that the model was given and the reason. That's the message that was thrown, or the number of bounds returned and wanted, or the first measurement whose bound is broken. Each row of `widenings` has the same. They speak only of that search's own calls, so withholding starts again from none.
 - **Only `max_calls` cuts a search short.** Throwing doesn't, and canceling the thread inside the model aborts the program.
@@ -106,7 +106,7 @@ Paving rest = sharper.aimed_without("drag sled", "speed", predict, max_calls);
 ```
 
 - **A `Limit` has `is_low_settled` and `is_high_settled`,** after any search. An end is settled if the model was asked about a region that reaches it and isn't excluded. No sharpening can then move it. An open end still holds all that fits, but more calls may move it inward.
-- **Settled doesn't mean that the evidence set it.** A cell where the model failed settles an end too, and so does one at the end of the grid. So read `failed_calls()` and the grid's flags as well. A finer grid or tighter bounds may still give narrower limits.
+- **Settled doesn't mean that the evidence set it.** A cell where the model failed settles an end too, and so does one at the end of the grid. So read the grid's flags as well, and the tally's `model_failed` and `bad_bounds`. `failed_calls()` won't show a cell that failed in an earlier search. A finer grid or tighter bounds may still give narrower limits.
 - **Any paving can be sharpened,** again and again, and for any unknown. Each time gives a new paving, which counts only its own calls and failed calls. With seven unknowns and a trivial model, a million calls took under 1 s and 200 MB.
 - **`not_asked` needn't be 0 when an aimed search has finished,** since it passes by whatever doesn't hold an open end. The other unknowns' limits still hold, but may be wide.
 - **Aimed withholding doesn't ask about what the starting paving left unasked.** So sharpen first, or else sharpen what `aimed_without` returns.
@@ -126,31 +126,52 @@ Paving sharper = revised.sharpened("speed", predict, max_calls);
 - **It makes a second set of regions.** With seven unknowns, correcting 670,000 regions took 0.4 s and 150 MB more.
 
 ## What's proved
-These hold for any grid, any evidence and any model that returns. They stop at the library's edge: the C++ header and the example are only tested.
+These hold for any grid, any evidence and any model that returns, and for every paving, whether it's new, sharpened, corrected or has a measurement withheld. They stop at the library's edge: the C++ header and the example are only tested.
 
-- Values on the grid that truly fit the evidence are inside the limits, as long as the bounds that the model gave around them are true. On the same terms, each row of `widenings` holds all the values that fit the other measurements, however few calls it's allowed. Both stay true after any series of sharpenings, corrections and withholdings, aimed or not. After a correction, it's the corrected evidence that counts.
-- A region is excluded only if the bounds that the model gave for that very region miss the measurement that its verdict points to, which is the first that they miss. It's consistent only if they lie inside all of them. It's undecided only if neither holds, and then it's a single cell unless it wasn't asked about.
-- An undecided region has the right reason: its bounds overlap, the model failed, its bounds were broken, or it wasn't asked about. A search with no aim leaves a region of its own unasked only when it has spent all its calls.
-- Each count in a tally is the number of regions with that verdict.
-- Each call of a search that throws or gives broken bounds is counted once, under the right kind, and no other call is, however few calls it's allowed.
-- A first failure is given just when a call failed. It's the earliest, with the ranges of that very call, and with its message, or its number of bounds and the number wanted, or the name of its first broken measurement. Putting those last two into words is only tested.
-- The limits hold every region that isn't excluded, including each undecided one, and each end is the end of such a region. They're absent only if every region is excluded.
-- A limit's flag for an end of the grid is set just when a region that isn't excluded has a cell at that end. So if it isn't set, and the model's bounds are true, no value at that end fits.
-- An end is called settled just when the model was asked about a region that holds it: one that isn't excluded, with no other such region further out.
+**The limits**
+- Values on the grid that truly fit the evidence are inside the limits, as long as your model's bounds are true. After a correction, it's the corrected evidence that counts.
+- On the same terms, each row of `widenings` holds all the values that fit the other measurements, however few calls it's allowed.
+- The limits hold every region that isn't excluded, including each undecided one, and are no wider than those regions. They're absent just when every region is excluded.
+- A limit is flagged as reaching an end of its grid just when a cell at that end isn't excluded. So with no flag, and true bounds, no point of the grid at that end fits.
+- An end is called settled just when the model was asked about a region that reaches it and isn't excluded, even if the model failed there.
+
+Nothing is proved of values beyond the grid. A speed outside unflagged limits may still fit, at a friction that your grid leaves out.
+
+**The regions**
 - Each cell of the grid is in exactly one region, and no region has any other cell.
-- All of that holds for the pavings that `sharpened`, `without`, `aimed_without` and `corrected` return.
-- Sharpening keeps the grid and the evidence, never widens any unknown's limits, and keeps each region that had an answer, with that answer.
-- Sharpening never moves or reopens a settled end of any unknown. If it has calls left over, both ends of its own unknown are settled, or nothing fits.
-- A withheld measurement excludes nothing, and neither `without` nor `widenings`, aimed or not, ever narrows the limits. Each earlier region is still there, with the answer that it had, unless only the withheld measurement excluded it.
-- `widenings` has a row for each measurement, in order, with the very limits, tally and failed calls of the paving that `without` made for that measurement.
-- A correction changes just that measurement's range, and keeps the grid. It makes no call, counts no calls and no failed calls, and each answer in the new paving is the one that the same region had before.
-- After a correction, each earlier region is still there with its answer, or still not asked, unless its answer now decides nothing and it has more than one cell. Then its two halves are there, not asked. So a region whose bounds still miss a measurement stays excluded.
-- A correction is accepted just when its range holds some real number.
-- No search calls the model more than `max_calls` times. `widenings` makes one search for each measurement, gives each your `max_calls` and any aim, and makes no other call.
-- A problem is accepted just when its names, grid lines and measurements are as NOTES.md says. `Unknown::evenly` accepts any finite range, lowest first, with one or more cells, and its lines begin and end exactly there.
-- The library doesn't panic on arguments that it accepts, though it can run out of memory.
+- A region is excluded only if the bounds that the model gave for that very region miss a measurement. Its verdict names the first that they miss.
+- It's consistent only if those bounds lie inside every measurement.
+- Any other region is undecided, with the right reason: its bounds overlap, the model failed, its bounds were broken, or it wasn't asked about. If it was asked about, it's a single cell.
+- Each count in a tally is the number of regions with that verdict.
 
-What these say of the model's calls and answers is proved of `ask`, a one-line function that calls the model. That `ask` is given your own model, that it passes each call on once and unchanged, and that nothing goes round it, are only tested.
+**The calls**
+- No search calls the model more than `max_calls` times. `widenings` makes one search for each measurement, gives each your `max_calls` and any aim, and makes no other call.
+- A search with no aim leaves none of its new regions unasked, unless its calls run out.
+- Each call that throws or gives broken bounds is counted once, under the right kind, and no other call is. A paving counts only the calls that made it, and not those of the paving that it came from.
+- A first failure is given just when one of those calls failed. It's the earliest, with that call's own ranges and what went wrong: the message, the numbers of bounds returned and wanted, or the first measurement whose bound is broken.
+
+What's said here of the model's calls and answers is proved of `ask`, a one-line function that calls the model. It's only tested that `ask` is given your own model, passes each call on once and unchanged, and is never bypassed.
+
+**Sharpening**
+- It keeps the grid, the evidence and each region that had an answer, with that answer.
+- It never widens any unknown's limits, and never moves or reopens a settled end.
+- If it has calls left over, both ends of its own unknown are settled, or nothing fits.
+
+**Withholding, aimed or not**
+- The withheld measurement excludes nothing, and the limits never narrow.
+- Each earlier region is still there, with the answer that it had, unless only the withheld measurement excluded it.
+- `widenings` has a row for each measurement, in order, with the very limits, tally and failed calls of the paving that `without` made for that measurement.
+
+**Correcting**
+- It changes just that measurement's range, and keeps the grid.
+- It makes no call, and each answer in the new paving is the one that the same region had before.
+- A region of several cells whose answer now decides nothing gives way to its two halves, not asked. Every other region is still there, with any answer that it had. So one whose bounds still miss a measurement stays excluded.
+
+**What's accepted**
+- A measurement's range, new or corrected, is accepted just when it holds some real number.
+- A problem with such ranges is accepted just when each unknown has two or more finite lines in order, and no name is blank or repeats among the unknowns or among the measurements.
+- `Unknown::evenly` accepts any finite range, lowest first, with one or more cells, and its lines begin and end exactly there.
+- The library doesn't panic on arguments that it accepts, though it can run out of memory.
 
 ## What's checked as it runs
 - The header refuses a negative `max_calls`, an empty model, a name that no measurement or no unknown has, and an index that no region has. The library refuses to withhold or correct a position that has no measurement, or to aim at one that has no unknown.
