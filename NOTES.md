@@ -1,8 +1,5 @@
 # Notes
 
-## Open questions
-- **Should an excluded region stay excluded when a correction takes away the reason?** The ticket on corrections says that it stays. But a range that's widened or shifted may meet that region's bounds, and keeping it excluded would then break rules 1 and 2. Correcting "marks" from 4.5–10.5 to 4.5–12.5 would still give speeds of 4 to 11, settled, though 12 fits. So the rules win: a region stays excluded just when its bounds still miss some measurement, and is otherwise judged again like the rest. None of the ticket's cases is affected. Please confirm.
-
 ## Rules that must always hold
 1. A speed that fits the evidence is never left outside the reported limits, as long as my model's bounds are true. The same goes for each widening, and the evidence that it keeps.
 2. A region is excluded only when the bounds that my model gave for that very region miss a named measurement entirely.
@@ -19,6 +16,8 @@
 13. Sharpening never widens any unknown's limits, never drops an answer that a region had, and never leaves out a speed that fits. Rules 1 to 11 hold of what it and aimed withholding give me.
 14. A correction never calls my model, and never makes up an answer: each answer in the new paving is the one that the same region had before. Rules 1 to 13 hold of the new paving, with the corrected evidence.
 15. The paving that I corrected doesn't change.
+16. After a correction, a region stays excluded just when its bounds still miss some measurement.
+17. The evidence that a paving gives me is the very evidence that its regions were judged by.
 
 ## Other rules
 - Ranges include both ends, so a prediction that only touches a measurement doesn't miss it.
@@ -42,6 +41,7 @@
 - A region that stays excluded after a correction names the first measurement that it misses now, which may not be the one that it named before.
 - A corrected paving counts no calls and no failed calls, and an end that was settled may move or be open again. Correcting a withheld measurement puts it back in use, and correcting another leaves it withheld.
 - A correction refuses a name that no measurement has, and then a range that holds no real number, with the message that a new paving would give.
+- A paving gives its evidence as each measurement's name and present range, in order. A withheld one runs from minus infinity to infinity, so it can't be told from one that was given that range.
 - A wrong number of bounds is the reason given even if one of them is broken too. A withheld measurement's bound still has to be sound, and is named if it's the first that isn't.
 - The model runs on its caller's thread, in the rounding direction that the caller had set, even for the SSE unit alone. The caller has that direction again afterward. Floating-point traps and flushing to zero are off while the model runs.
 - In the example's report, a row whose search had a failed call ends with `(failed calls: N; first: REASON)`, after its other notes, even if nothing fits. N is the two counts together.
