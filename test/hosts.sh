@@ -28,6 +28,21 @@ run examples/accident.cpp >$out/accident.txt
 readme_block text >$out/readme.txt
 sed 's/ *$//' $out/accident.txt | diff $out/readme.txt -
 
+# Prints the second table of the report in that file, with single spaces.
+speed_table() {
+  sed '1,/^Speed alone:$/d; s/  */ /g; s/ $//' "$1"
+}
+
+# Two of its rows reach an end of the reaction time's grid.
+speed_table $out/accident.txt >$out/speed.txt
+diff - $out/speed.txt <<'END'
+all the evidence 68.00 to 74.50
+without skid marks 64.75 to 74.50
+without pickup at rest 68.00 to 74.50 (more may fit beyond the grid of reaction, s)
+without toolbox at rest 68.00 to 77.25
+without drag sled 64.75 to 74.50 (more may fit beyond the grid of reaction, s)
+END
+
 # README.md's own program runs too. Its limits are the grid lines just outside
 # sqrt(2 * 9.81 * friction * marks), for the frictions and the marks that are left.
 readme_block cpp >$out/sample.cpp
@@ -35,7 +50,7 @@ run $out/sample.cpp >$out/sample.txt
 diff - $out/sample.txt <<'END'
 all the evidence: 18.75 to 21.5 m/s
 without skid marks: 5 to 45 m/s, or beyond the grid
-without drag sled: 12.75 to 24.75 m/s
+without drag sled: 12.75 to 24.75 m/s, or beyond the grid
 END
 
 # Runs a copy of the example in which one file has been edited by a sed script.
@@ -89,3 +104,11 @@ run_edited accident.cpp "s/1'000'000/100/"
 sed '1,/^Speed alone:$/d' $out/edited.txt >$out/speed.txt
 sed -n '1s/^[^(]*//p; /ran out/p' $out/speed.txt >$out/first.txt
 echo '(both ends open)' | diff - $out/first.txt
+
+# Without the drag sled, it's this grid for the friction that stops the speed short of 64.75.
+run_edited accident.cpp 's/0.3, 1.0, 280/0.6, 0.8, 80/'
+speed_table $out/edited.txt | sed -n '3s/^[^(]*//p; 5p' >$out/speed.txt
+diff - $out/speed.txt <<'END'
+(more may fit beyond the grid of friction) (more may fit beyond the grid of reaction, s)
+without drag sled 65.25 to 74.50 (more may fit beyond the grid of friction)
+END
