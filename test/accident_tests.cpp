@@ -1,6 +1,7 @@
 // Checks the limits for examples/skid.hpp against algebra and plain simulation, at full size.
 #include <algorithm>
 #include <random>
+#include <set>
 
 #include "../examples/report.hpp"
 #include "../examples/skid.hpp"
@@ -170,6 +171,49 @@ static void a_speed_row_tells_of_open_ends_and_not_of_unasked_regions() {
   CHECK(report::speed_row(std::nullopt, {}, failed) == "  nothing on the grid fits" + note);
 }
 
+// Whether a region that isn't excluded has the first or the last cell of that unknown's grid.
+static bool reaches_an_end(const Paving &paving, std::size_t axis, std::int64_t cells) {
+  for (std::size_t index = 0; index < paving.region_count(); index++) {
+    const Region region = paving.region(index);
+    const Span span = region.cells[axis];
+    if (region.verdict != Verdict::excluded && (span.start == 0 || span.end == cells)) return true;
+  }
+  return false;
+}
+
+// The grids are drawn so that each end may or may not cut into what fits.
+static void a_speed_row_warns_of_just_the_grids_that_its_own_search_reaches() {
+  std::mt19937_64 random(1);
+  auto draw = [&](double low, double high) {
+    return std::uniform_real_distribution(low, high)(random);
+  };
+  const std::int64_t cells = 24;
+  std::set<std::vector<bool>> kinds;
+  for (int round = 0; round < 300; round++) {
+    const std::vector<Unknown> unknowns = {
+        Unknown::evenly("speed", draw(50, 70), draw(72, 90), cells),
+        Unknown::evenly("friction", draw(0.4, 0.69), draw(0.71, 1), cells),
+        Unknown::evenly("reaction", draw(0.3, 1.2), draw(1.3, 2.5), cells)};
+    const std::int64_t calls = round % 3 ? 10'000 : round;
+    const Paving sharper =
+        Paving(unknowns, skid::evidence, skid::predict, 0).sharpened("speed", skid::predict, calls);
+
+    for (const Widening &widening : sharper.aimed_widenings("speed", skid::predict, calls)) {
+      const Paving rest = sharper.aimed_without(widening.withheld, "speed", skid::predict, calls);
+      const std::string row =
+          report::speed_row(widening.limits, widening.tally, widening.failed_calls);
+      std::vector<bool> warned;
+      for (std::size_t axis = 0; axis < unknowns.size(); axis++) {
+        const std::string note = "(more may fit beyond the grid of " + unknowns[axis].name + ")";
+        warned.push_back(row.find(axis == 0 ? "*" : note) != std::string::npos);
+        CHECK(warned[axis] == reaches_an_end(rest, axis, cells));
+      }
+      kinds.insert(warned);
+    }
+  }
+  CHECK(kinds.size() == 8);
+}
+
 // Rounding any of these numbers to the nearest would make the sentence say too much.
 static void an_exclusion_says_no_more_than_the_model_did() {
   Region region{};
@@ -219,6 +263,7 @@ int main() {
   a_row_is_rounded_outward_and_shows_any_trouble();
   a_row_ends_with_its_failed_calls_whatever_else_it_says();
   a_speed_row_tells_of_open_ends_and_not_of_unasked_regions();
+  a_speed_row_warns_of_just_the_grids_that_its_own_search_reaches();
   an_exclusion_says_no_more_than_the_model_did();
   an_exclusion_shows_a_fixed_unknown_as_it_was_given();
   an_exclusions_ranges_are_in_order_and_inside_the_region_however_narrow();

@@ -53,6 +53,15 @@ without skid marks: 5 to 45 m/s, or beyond the grid
 without drag sled: 12.75 to 24.75 m/s, or beyond the grid
 END
 
+# It warns just when some end of some grid is reached.
+sed '/^int main/,$d' $out/sample.cpp >$out/sample_without_main.hpp
+run test/readme_tests.cpp >$out/warnings.txt
+sort -u $out/warnings.txt >$out/distinct.txt
+diff - $out/distinct.txt <<'END'
+no end reached: 1 to 2 m/s
+some end reached: 1 to 2 m/s, or beyond the grid
+END
+
 # Runs a copy of the example in which one file has been edited by a sed script.
 run_edited() {
   cp examples/*pp $out
