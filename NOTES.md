@@ -18,6 +18,7 @@
 15. The paving that I corrected doesn't change.
 16. After a correction, a region stays excluded just when its bounds still miss some measurement.
 17. The evidence that a paving gives me is the very evidence that its regions were judged by.
+18. A speed that's shown alone is warned of whenever its search reaches an end of any unknown's grid, settled or open.
 
 ## Other rules
 - Ranges include both ends, so a prediction that only touches a measurement doesn't miss it.
@@ -45,5 +46,5 @@
 - A wrong number of bounds is the reason given even if one of them is broken too. A withheld measurement's bound still has to be sound, and is named if it's the first that isn't.
 - The model runs on its caller's thread, in the rounding direction that the caller had set, even for the SSE unit alone. The caller has that direction again afterward. Floating-point traps and flushing to zero are off while the model runs.
 - In the example's report, a row whose search had a failed call ends with `(failed calls: N; first: REASON)`, after its other notes, even if nothing fits. N is the two counts together.
-- The example's second table, "Speed alone:", notes the speed's open ends where the first would say that the calls ran out. It marks the grid's ends with `*` too, and doesn't repeat the footnote.
+- The example's second table, "Speed alone:", notes the speed's open ends where the first would say that the calls ran out. It marks the grid's ends with `*` too, and doesn't repeat the footnote. The notes of other unknowns' grids come in the unknowns' order, before the row's other notes.
 - The example rounds a number's exact binary value, so an upper limit a hair above 1.55 prints as 1.56. Its "Excluded" line rounds the predicted bounds outward, and the region inward, except that a range too narrow for that is shown unrounded.

@@ -39,9 +39,9 @@ Excluded: 30 to 55 km/h at friction 0.65 to 1 leaves 3.5 to 18.4 m of skid marks
 Speed alone:
 all the evidence           68.00  to 74.50
 without skid marks         64.75  to 74.50
-without pickup at rest     68.00  to 74.50
+without pickup at rest     68.00  to 74.50   (more may fit beyond the grid of reaction, s)
 without toolbox at rest    68.00  to 77.25
-without drag sled          64.75  to 74.50
+without drag sled          64.75  to 74.50   (more may fit beyond the grid of reaction, s)
 ```
 
 ## Use it
@@ -71,9 +71,15 @@ void print(const std::string &title, const Limits &limits, const FailedCalls &fa
     std::printf("%s: nothing fits\n", title.c_str());
     return;
   }
+
+  // Any unknown's grid can cut the speed short, and not just its own.
+  bool reaches_grid = false;
+  for (const Limit &limit : *limits) {
+    if (limit.reaches_grid_low || limit.reaches_grid_high) reaches_grid = true;
+  }
   const Limit &speed = limits->at(0);
   std::printf("%s: %.17g to %.17g m/s%s\n", title.c_str(), speed.range.low, speed.range.high,
-              speed.reaches_grid_low || speed.reaches_grid_high ? ", or beyond the grid" : "");
+              reaches_grid ? ", or beyond the grid" : "");
 }
 
 int main() {
@@ -109,6 +115,7 @@ Paving rest = sharper.aimed_without("drag sled", "speed", predict, max_calls);
 - **Settled doesn't mean that the evidence set it.** A cell where the model failed settles an end too, and so does one at the end of the grid. So read the grid's flags as well, and the tally's `model_failed` and `bad_bounds`. `failed_calls()` won't show a cell that failed in an earlier search. A finer grid or tighter bounds may still give narrower limits.
 - **Any paving can be sharpened,** again and again, and for any unknown. Each time gives a new paving, which counts only its own calls and failed calls. With seven unknowns and a trivial model, a million calls took under 1 s and 200 MB.
 - **`not_asked` needn't be 0 when an aimed search has finished,** since it passes by whatever doesn't hold an open end. The other unknowns' limits still hold, but may be wide.
+- **An open end can warn of the grid needlessly.** A "Speed alone" row says `(more may fit beyond the grid of NAME)` for each other unknown whose limits reach an end of its grid, settled or open. An open end may be there only because the search passed those regions by. That's so in the example's row without the drag sled, where the first table shows that the reaction time stays inside its grid.
 - **Aimed withholding doesn't ask about what the starting paving left unasked.** So sharpen first, or else sharpen what `aimed_without` returns.
 
 ## Correct a measurement

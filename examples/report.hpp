@@ -4,6 +4,7 @@
 
 #include <cstdlib>
 #include <string>
+#include <vector>
 
 #include "feasible.hpp"
 #include "rounding.hpp"
@@ -14,6 +15,16 @@ namespace report {
 inline std::string column(const feasible::Limit &limit) {
   return "  " + rounded_down("%6.2f", limit.range.low) + (limit.reaches_grid_low ? '*' : ' ') +
          " to " + rounded_up("%5.2f", limit.range.high) + (limit.reaches_grid_high ? '*' : ' ');
+}
+
+// The speed, which is the first unknown, may have been stopped by any other unknown's grid.
+inline std::string other_grids_notes(const std::vector<feasible::Limit> &limits) {
+  std::string notes;
+  for (std::size_t axis = 1; axis < limits.size(); axis++) {
+    if (!limits[axis].reaches_grid_low && !limits[axis].reaches_grid_high) continue;
+    notes += "  (more may fit beyond the grid of " + limits[axis].name + ")";
+  }
+  return notes;
 }
 
 inline std::string failed_cells_note(const feasible::Tally &tally) {
@@ -56,8 +67,8 @@ inline std::string speed_row(const feasible::Limits &limits, const feasible::Tal
   if (!limits) return nothing_fits + failed_calls_note(failed);
 
   const feasible::Limit &speed = limits->at(0);
-  return column(speed) + failed_cells_note(tally) + open_ends_note(speed) +
-         failed_calls_note(failed);
+  return column(speed) + other_grids_notes(*limits) + failed_cells_note(tally) +
+         open_ends_note(speed) + failed_calls_note(failed);
 }
 
 // Rounds a range inward, unless it's so narrow that its ends would then cross.

@@ -60,7 +60,8 @@ struct Measurement {
 using Model = std::function<std::vector<Range>(std::span<const Range>)>;
 
 // The outer limits of one unknown. Where they reach an end of its grid, it's the grid that set that
-// limit, and values beyond it may fit the evidence too.
+// limit, and values beyond it may fit the evidence too. That can cut any other unknown's limits
+// short, so look at every unknown's flags before you show one alone.
 struct Limit {
   std::string name;
   Range range;

@@ -171,6 +171,19 @@ static void a_speed_row_tells_of_open_ends_and_not_of_unasked_regions() {
   CHECK(report::speed_row(std::nullopt, {}, failed) == "  nothing on the grid fits" + note);
 }
 
+static void a_speed_row_names_the_other_grids_in_order_before_its_other_notes() {
+  Limits limits = std::vector<Limit>{{"speed", {68, 74.5}, false, true, false, true},
+                                     {"slope", {0, 1}, true, true, true, true},
+                                     {"mass", {2, 3}, false, false, true, true},
+                                     {"friction", {0.5, 1}, false, true, false, false}};
+  Tally tally{};
+  tally.model_failed = 1;
+  CHECK(report::speed_row(limits, tally, {1, 0, FailedCall{Fault::threw, {{0, 8}}, "no data"}}) ==
+        "   68.00  to 74.50*  (more may fit beyond the grid of slope)"
+        "  (more may fit beyond the grid of friction)  (the model failed in places)"
+        "  (low end open)  (failed calls: 1; first: no data)");
+}
+
 // Whether a region that isn't excluded has the first or the last cell of that unknown's grid.
 static bool reaches_an_end(const Paving &paving, std::size_t axis, std::int64_t cells) {
   for (std::size_t index = 0; index < paving.region_count(); index++) {
@@ -187,13 +200,13 @@ static void a_speed_row_warns_of_just_the_grids_that_its_own_search_reaches() {
   auto draw = [&](double low, double high) {
     return std::uniform_real_distribution(low, high)(random);
   };
-  const std::int64_t cells = 24;
+  const std::int64_t cells = 64;
   std::set<std::vector<bool>> kinds;
   for (int round = 0; round < 300; round++) {
     const std::vector<Unknown> unknowns = {
-        Unknown::evenly("speed", draw(50, 70), draw(72, 90), cells),
-        Unknown::evenly("friction", draw(0.4, 0.69), draw(0.71, 1), cells),
-        Unknown::evenly("reaction", draw(0.3, 1.2), draw(1.3, 2.5), cells)};
+        Unknown::evenly("speed", draw(30, 72), draw(72, 130), cells),
+        Unknown::evenly("friction", draw(0.3, 0.7), draw(0.7, 1), cells),
+        Unknown::evenly("reaction", draw(0.1, 1.2), draw(1.3, 4), cells)};
     const std::int64_t calls = round % 3 ? 10'000 : round;
     const Paving sharper =
         Paving(unknowns, skid::evidence, skid::predict, 0).sharpened("speed", skid::predict, calls);
@@ -263,6 +276,7 @@ int main() {
   a_row_is_rounded_outward_and_shows_any_trouble();
   a_row_ends_with_its_failed_calls_whatever_else_it_says();
   a_speed_row_tells_of_open_ends_and_not_of_unasked_regions();
+  a_speed_row_names_the_other_grids_in_order_before_its_other_notes();
   a_speed_row_warns_of_just_the_grids_that_its_own_search_reaches();
   an_exclusion_says_no_more_than_the_model_did();
   an_exclusion_shows_a_fixed_unknown_as_it_was_given();

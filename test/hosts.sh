@@ -112,7 +112,7 @@ END
 run_edited accident.cpp "s/1'000'000/100/"
 sed '1,/^Speed alone:$/d' $out/edited.txt >$out/speed.txt
 sed -n '1s/^[^(]*//p; /ran out/p' $out/speed.txt >$out/first.txt
-echo '(both ends open)' | diff - $out/first.txt
+echo '(more may fit beyond the grid of reaction, s)  (both ends open)' | diff - $out/first.txt
 
 # Without the drag sled, it's this grid for the friction that stops the speed short of 64.75.
 run_edited accident.cpp 's/0.3, 1.0, 280/0.6, 0.8, 80/'
