@@ -16,6 +16,7 @@ run() {
 }
 
 run test/header_tests.cpp -frounding-math
+run test/float_tests.cpp -frounding-math
 run test/accident_tests.cpp -frounding-math
 
 # Prints the block of README.md that's marked with that language.
