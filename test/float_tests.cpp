@@ -4,6 +4,7 @@
 
 #include <cmath>
 #include <csignal>
+#include <functional>
 
 #include "check.hpp"
 
@@ -73,7 +74,156 @@ static void finding_a_nan_among_the_bounds_fires_no_trap() {
   std::fesetenv(FE_DFL_ENV);
 }
 
+static const int each_exception[] = {FE_INVALID, FE_DIVBYZERO, FE_OVERFLOW, FE_UNDERFLOW,
+                                     FE_INEXACT};
+
+// The traps, the rounding direction and any flushing, of each unit that has its own.
+struct Mode {
+  int traps = fegetexcept();
+  int direction = std::fegetround();
+#ifdef __x86_64__
+  static constexpr unsigned flushing = 0x8040;
+  unsigned sse = _mm_getcsr() & ~_MM_EXCEPT_MASK & ~flushing;
+  bool flushes = _mm_getcsr() & flushing;
+#else
+  bool flushes = false;
+#endif
+  bool operator==(const Mode &) const = default;
+};
+
+// Runs the action under each set of traps and each rounding, with no flag raised.
+template <class Action>
+static void under_every_mode(Action action) {
+  auto run = [&] {
+    std::feclearexcept(FE_ALL_EXCEPT);
+    action();
+  };
+  for (int traps = 0; traps <= FE_ALL_EXCEPT; traps++) {
+    if (traps & ~FE_ALL_EXCEPT) continue;
+    std::fesetenv(FE_DFL_ENV);
+    feenableexcept(traps);
+    under_every_rounding(run);
+#ifdef __x86_64__
+    // A caller may also flush to zero, or have traps in just one of the two units.
+    _mm_setcsr(_mm_getcsr() | Mode::flushing);
+    run();
+    _MM_SET_EXCEPTION_MASK(_MM_MASK_MASK & ~_MM_GET_EXCEPTION_MASK());
+    run();
+#endif
+  }
+  std::fesetenv(FE_DFL_ENV);
+}
+
+// Raises a flag even if its trap is on. The older unit on x86-64 would keep that one waiting.
+static void raise_flag(int flag) {
+#ifdef __x86_64__
+  if (flag & (fegetexcept() | ~_MM_GET_EXCEPTION_MASK() >> 7)) {
+    _MM_SET_EXCEPTION_STATE(_MM_GET_EXCEPTION_STATE() | flag);
+    return;
+  }
+#endif
+  fesetexcept(flag);
+}
+
+static std::vector<Range> speed_as_both(Ranges ranges) { return {ranges[0], ranges[0]}; }
+
+// Each of these makes five or more calls.
+static std::vector<std::function<void(const Model &)>> every_kind_of_search() {
+  static const Paving unasked(speeds, marks_and_camera, speed_as_both, 0);
+  static const Paving paving(speeds, marks_and_camera, speed_as_both, 100);
+  return {[](const Model &model) { Paving(speeds, marks_and_camera, model, 100); },
+          [](const Model &model) { unasked.sharpened("speed", model, 100); },
+          [](const Model &model) { paving.without("marks", model, 100); },
+          [](const Model &model) { paving.widenings(model, 100); },
+          [](const Model &model) { paving.aimed_without("marks", "speed", model, 100); },
+          [](const Model &model) { paving.aimed_widenings("speed", model, 100); }};
+}
+
+// The model leaves the mode in a mess, and its answers give the search a NaN and subnormals.
+static void every_search_gives_the_model_its_callers_traps_and_keeps_every_flag() {
+  const auto searches = every_kind_of_search();
+  under_every_mode([&] {
+    const Mode callers;
+    Mode wanted = callers;
+    wanted.flushes = false;
+
+    for (const auto &search : searches) {
+      for (int round = 0; round < 25; round++) {
+        const int callers_flag = each_exception[round % 5], models_flag = each_exception[round / 5];
+        std::feclearexcept(FE_ALL_EXCEPT);
+        raise_flag(callers_flag);
+
+        int calls = 0, left_raised = callers_flag;
+        search([&](Ranges ranges) -> std::vector<Range> {
+          // A model that tests a flag finds it as it would if it were called directly.
+          CHECK(Mode() == wanted && std::fetestexcept(FE_ALL_EXCEPT) == left_raised);
+          calls++;
+          fedisableexcept(FE_ALL_EXCEPT);
+          if (calls == 2) fesetexcept(models_flag);
+          if (calls == 4 && round % 2) std::fesetenv(FE_DFL_ENV);
+          left_raised = std::fetestexcept(FE_ALL_EXCEPT);
+          if (calls == 3) feenableexcept(FE_ALL_EXCEPT & ~left_raised);
+
+          if (calls == 1) return {ranges[0], {NAN, NAN}};
+          if (calls == 2) throw std::domain_error("out of luck");
+          if (calls == 3) return {{-4e-324, 16}, {4e-324, INFINITY}};
+          return speed_as_both(ranges);
+        });
+        CHECK(calls >= 5 && Mode() == callers);
+        CHECK(std::fetestexcept(FE_ALL_EXCEPT) == (callers_flag | models_flag));
+      }
+    }
+  });
+}
+
+// A caller may well read the results before it looks at the flags.
+static void no_other_call_changes_a_trap_or_a_flag() {
+  const Paving paving(speeds, marks_and_camera, [](Ranges ranges) {
+    return std::vector<Range>{ranges[0], {NAN, NAN}};
+  }, 100);
+  const std::function<void()> actions[] = {
+      [&] { paving.limits(); },
+      [&] { paving.tally(); },
+      [&] { paving.model_calls(); },
+      [&] { paving.failed_calls(); },
+      [&] { paving.region(0); },
+      [&] { paving.corrected("marks", {6.5, 9.5}); },
+      [&] { paving.corrected("marks", {NAN, 9.5}); },
+      [&] { paving.sharpened("sped", speed_as_both, 100); },
+      [] { Paving(speeds, marks_and_camera, speed_as_both, 0); },
+      [] { Paving({{"speed", {0, NAN}}}, {}, speed_as_both, 100); },
+      [] { Paving({{"\xff", {0, 1}}}, {}, speed_as_both, 100); },
+      [] { Unknown::evenly("speed", -1e308, 1e308, 7); },
+      [] { Unknown::evenly("speed", 0, 8, INT64_MAX); }};
+
+  under_every_mode([&] {
+    const Mode callers;
+    for (const auto &action : actions) {
+      for (int flag : each_exception) {
+        std::feclearexcept(FE_ALL_EXCEPT);
+        raise_flag(flag);
+        thrown_by<std::exception>(action);
+        CHECK(Mode() == callers && std::fetestexcept(FE_ALL_EXCEPT) == flag);
+      }
+    }
+  });
+}
+
+// On x86-64, such a trap waits for the next instruction of the unit that does long doubles.
+static void a_flag_that_was_raised_before_its_trap_was_on_fires_nothing() {
+  for (const auto &search : every_kind_of_search()) {
+    std::feraiseexcept(FE_OVERFLOW);
+    feenableexcept(FE_OVERFLOW);
+    search(speed_as_both);
+    CHECK(std::fetestexcept(FE_OVERFLOW));
+    std::fesetenv(FE_DFL_ENV);
+  }
+}
+
 int main() {
+  every_search_gives_the_model_its_callers_traps_and_keeps_every_flag();
+  no_other_call_changes_a_trap_or_a_flag();
+  a_flag_that_was_raised_before_its_trap_was_on_fires_nothing();
   a_faulty_model_traps_in_a_search_as_it_does_when_called_directly();
   a_faulty_models_flag_outlasts_a_search_that_rounds_upward();
   finding_a_nan_among_the_bounds_fires_no_trap();
