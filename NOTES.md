@@ -19,6 +19,7 @@
 16. After a correction, a region stays excluded just when its bounds still miss some measurement.
 17. The evidence that a paving gives me is the very evidence that its regions were judged by.
 18. A speed that's shown alone is warned of whenever its search reaches an end of any unknown's grid, settled or open.
+19. A search never turns off a trap of mine while my model runs, and never loses a flag. My traps never fire on the search's own work.
 
 ## Other rules
 - Ranges include both ends, so a prediction that only touches a measurement doesn't miss it.
@@ -44,7 +45,8 @@
 - A correction refuses a name that no measurement has, and then a range that holds no real number, with the message that a new paving would give.
 - A paving gives its evidence as each measurement's name and present range, in order. A withheld one runs from minus infinity to infinity, so it can't be told from one that was given that range.
 - A wrong number of bounds is the reason given even if one of them is broken too. A withheld measurement's bound still has to be sound, and is named if it's the first that isn't.
-- The model runs on its caller's thread, in the rounding direction that the caller had set, even for the SSE unit alone. The caller has that direction again afterward. Floating-point traps and flushing to zero are off while the model runs.
+- The model runs on its caller's thread. Each call begins with just the traps and the rounding direction that the caller had set, even for the SSE unit alone, whatever an earlier call did to them. Flushing to zero is off while the model runs. The caller has its own mode again afterward.
+- A call of the model finds the flags as the call before it left them, or else as the caller did. A flag that was raised before the search, or as any call ended, is raised afterward, even if a later call cleared it. No other flag is, and no other call of the library changes a flag.
 - In the example's report, a row whose search had a failed call ends with `(failed calls: N; first: REASON)`, after its other notes, even if nothing fits. N is the two counts together.
 - The example's second table, "Speed alone:", notes the speed's open ends where the first would say that the calls ran out. It marks the grid's ends with `*` too, and doesn't repeat the footnote. The notes of other unknowns' grids come in the unknowns' order, before the row's other notes.
 - The example rounds a number's exact binary value, so an upper limit a hair above 1.55 prints as 1.56. Its "Excluded" line rounds the predicted bounds outward, and the region inward, except that a range too narrow for that is shown unrounded.

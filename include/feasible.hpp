@@ -57,6 +57,10 @@ struct Measurement {
 
 // Takes a range for each unknown, and returns a range for each measurement, both in order. Those
 // have to hold whatever any point in the given ranges predicts. If the model can't say, it throws.
+//
+// Each call begins with the floating-point traps and rounding direction of the search's caller, but
+// never flushes to zero. Afterward that caller's mode is as it was, and its flags are those that it
+// had raised or that any call left raised. The library's own work fires no trap and raises no flag.
 using Model = std::function<std::vector<Range>(std::span<const Range>)>;
 
 // The outer limits of one unknown. Where they reach an end of its grid, it's the grid that set that
@@ -138,6 +142,84 @@ struct Region {
 
 namespace detail {
 
+// The thread's floating-point mode when this was made: its traps, its rounding direction, and
+// whether it flushes to zero. `set` goes back to it with those flags raised, and fires no trap.
+#ifdef __x86_64__
+// Doubles follow the SSE unit, and long doubles the x87. A caller may have set either one alone.
+class FloatMode {
+ public:
+  static int raised_flags() {
+    std::uint16_t x87_status;
+    __asm__ volatile("fnstsw %0" : "=m"(x87_status));
+    return static_cast<int>((x87_status | _mm_getcsr()) & sse_flags);
+  }
+
+  void set(int flags) const {
+    // A raised flag fires its trap in the x87, but not in the SSE unit, so they're kept there.
+    if (x87_control() != x87_) __asm__ volatile("fnclex\n\tfldcw %0" : : "m"(x87_));
+    _mm_setcsr(sse_ | static_cast<unsigned>(flags));
+  }
+
+  void set_without_flushing(int flags) const {
+    FloatMode exact = *this;
+    exact.sse_ &= ~sse_flushing;
+    exact.set(flags);
+  }
+
+ private:
+  static constexpr unsigned sse_flags = _MM_EXCEPT_MASK;
+  static constexpr unsigned sse_flushing = 0x8040;  // of results, and of operands
+
+  static std::uint16_t x87_control() {
+    std::uint16_t control;
+    __asm__ volatile("fnstcw %0" : "=m"(control));
+    return control;
+  }
+
+  unsigned sse_ = _mm_getcsr() & ~sse_flags;
+  std::uint16_t x87_ = x87_control();
+};
+#else
+class FloatMode {
+ public:
+  FloatMode() { std::fegetenv(&saved_); }
+
+  static int raised_flags() { return std::fetestexcept(FE_ALL_EXCEPT); }
+
+  void set(int flags) const {
+    // The flags are raised while no trap is on, and then copied.
+    std::fexcept_t raised;
+    std::fesetenv(FE_DFL_ENV);
+    std::feraiseexcept(flags);
+    std::fegetexceptflag(&raised, FE_ALL_EXCEPT);
+    std::fesetenv(&saved_);
+    std::fesetexceptflag(&raised, FE_ALL_EXCEPT);
+  }
+
+  void set_without_flushing(int flags) const {
+    set(flags);
+#ifdef __aarch64__
+    const std::uint64_t flushing = 1 << 24 | 1 << 19 | 1;  // FZ, FZ16 and FIZ
+    std::uint64_t control;
+    __asm__ volatile("mrs %0, fpcr" : "=r"(control));
+    __asm__ volatile("msr fpcr, %0" : : "r"(control & ~flushing));
+#endif
+  }
+
+ private:
+  std::fenv_t saved_;
+};
+#endif
+
+// Gives a caller back its mode and its flags. The library works in a mode of its own, with no
+// traps, and may both clear flags and raise them.
+struct CallersFloats {
+  const FloatMode mode{};
+  int flags = FloatMode::raised_flags();
+
+  ~CallersFloats() { mode.set(flags); }
+};
+
 // Owns all that one call of the library makes.
 class Heap {
  public:
@@ -149,6 +231,7 @@ class Heap {
   // Calls one of the feasible_try_ functions, and returns its result.
   template <class Result, class Function, class... Arguments>
   Result call(Function function, Arguments... arguments) {
+    const CallersFloats callers;
     Result result;
     feasible_TryStatus status = function(&heap_, arguments..., &result);
     if (status == feasible_RETURNED) return result;
@@ -160,51 +243,40 @@ class Heap {
   feasible_Heap heap_{};
 };
 
-// The rounding direction that was set when this was made. On x86-64, doubles follow the SSE unit's,
-// which a caller may have set alone, and which fegetround doesn't read.
-class Rounding {
- public:
-  void restore() const {
-    std::fesetround(direction_);
-#ifdef __x86_64__
-    _MM_SET_ROUNDING_MODE(sse_direction_);
-#endif
-  }
-
- private:
-  const int direction_ = std::fegetround();
-#ifdef __x86_64__
-  const unsigned sse_direction_ = _MM_GET_ROUNDING_MODE();
-#endif
-};
-
 // Lets the library call a Model. It holds the latest answer until the library has copied it.
 class Asker {
  public:
   explicit Asker(const Model &model) : model_(model) {
     if (!model) throw std::invalid_argument("the model is empty");
   }
-  ~Asker() { rounding_.restore(); }
 
   static feasible_Answer ask(void *context, feasible_RangeSlice ranges) noexcept {
     Asker &self = *static_cast<Asker *>(context);
 
-    // The library rounds to the nearest, but a model's bounds may rely on its caller's direction.
-    self.rounding_.restore();
+    // A model may rely on its caller's traps and rounding direction, and on flags that it has
+    // cleared staying clear. The caller still gets every flag that any call left raised.
+    self.callers_.mode.set_without_flushing(self.latest_flags_);
+    const feasible_Answer answer = self.call_model(ranges);
+    self.latest_flags_ = FloatMode::raised_flags();
+    self.callers_.flags |= self.latest_flags_;
+    return answer;
+  }
+
+ private:
+  feasible_Answer call_model(feasible_RangeSlice ranges) noexcept {
     try {
-      self.bounds_ = self.model_({ranges.data, ranges.size});
+      bounds_ = model_({ranges.data, ranges.size});
       feasible_Answer answer{};
       answer.kind = feasible_Answer_bounds;
-      answer.bounds = {self.bounds_.data(), self.bounds_.size(), 0};
+      answer.bounds = {bounds_.data(), bounds_.size(), 0};
       return answer;
     } catch (const std::exception &error) {
-      return failed(self.keep(error.what()));
+      return failed(keep(error.what()));
     } catch (...) {
       return failed("the model threw something that isn't a std::exception");
     }
   }
 
- private:
   static feasible_Answer failed(std::string_view message) noexcept {
     feasible_Answer answer{};
     answer.kind = feasible_Answer_failed;
@@ -223,7 +295,8 @@ class Asker {
   }
 
   const Model &model_;
-  const Rounding rounding_{};
+  CallersFloats callers_;
+  int latest_flags_ = callers_.flags;
   std::vector<Range> bounds_;
   std::string failure_;
 };
