@@ -122,3 +122,14 @@ diff - $out/speed.txt <<'END'
 (more may fit beyond the grid of friction) (more may fit beyond the grid of reaction, s)
 without drag sled 65.25 to 74.50 (more may fit beyond the grid of friction)
 END
+
+# The first region that these marks exclude has a bound of 18.3024, which has to be seen to miss.
+for low in 18.35 18.4 18.31; do
+  run_edited skid.hpp "s/{28, 31}/{$low, 31}/"
+  grep '^Excluded' $out/edited.txt
+done >$out/excluded.txt
+diff - $out/excluded.txt <<'END'
+Excluded: 30 to 55 km/h at friction 0.65 to 1 leaves 3.53 to 18.31 m of skid marks.
+Excluded: 30 to 55 km/h at friction 0.65 to 1 leaves 3.53 to 18.31 m of skid marks.
+Excluded: 30 to 55 km/h at friction 0.65 to 1 leaves 3.539 to 18.303 m of skid marks.
+END
