@@ -20,6 +20,7 @@
 17. The evidence that a paving gives me is the very evidence that its regions were judged by.
 18. A speed that's shown alone is warned of whenever its search reaches an end of any unknown's grid, settled or open.
 19. A search never turns off a trap of mine while my model runs, and never loses a flag. My traps never fire on the search's own work.
+20. An "Excluded" line's figures hold the model's bounds and miss the measurement.
 
 ## Other rules
 - Ranges include both ends, so a prediction that only touches a measurement doesn't miss it.
@@ -49,4 +50,4 @@
 - A call of the model finds the flags as the call before it left them, or else as the caller did. A flag that was raised before the search, or as any call ended, is raised afterward, even if a later call cleared it. No other flag is, and no other call of the library changes a flag.
 - In the example's report, a row whose search had a failed call ends with `(failed calls: N; first: REASON)`, after its other notes, even if nothing fits. N is the two counts together.
 - The example's second table, "Speed alone:", notes the speed's open ends where the first would say that the calls ran out. It marks the grid's ends with `*` too, and doesn't repeat the footnote. The notes of other unknowns' grids come in the unknowns' order, before the row's other notes.
-- The example rounds a number's exact binary value, so an upper limit a hair above 1.55 prints as 1.56. Its "Excluded" line rounds the predicted bounds outward, and the region inward, except that a range too narrow for that is shown unrounded.
+- The example rounds a number's exact binary value, so an upper limit a hair above 1.55 prints as 1.56. Its "Excluded" line rounds the predicted bounds outward, and the region inward, except that a range too narrow for that is shown unrounded. The bounds get the fewest decimals, one or more and the same for both, with which they still miss the measurement when they're read back as the nearest doubles.

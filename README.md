@@ -94,14 +94,14 @@ int main() {
 }
 ```
 
-- **The limits are only as true as the model's bounds,** and only speak of the grid that you give. A `Limit` says when it reaches an end of its own unknown's grid. Read every unknown's flags, since another unknown's grid can set a limit too. In this program, with the drag sled withheld, it's the friction's grid that limits the speed. If you round a limit, or a predicted bound, round it outward, as the example does with examples/rounding.hpp.
+- **The limits are only as true as the model's bounds,** and only speak of the grid that you give. A `Limit` says when it reaches an end of its own unknown's grid. Read every unknown's flags, since another unknown's grid can set a limit too. In this program, with the drag sled withheld, it's the friction's grid that limits the speed. If you round a limit, or a predicted bound, round it outward, as the example does with examples/rounding.hpp. Give an excluded region's bounds enough decimals that they still miss the measurement, as its "Excluded" line does.
 - **A model fails by throwing, or by giving broken bounds.** The region is split, and any cell where it still fails stays in the limits. A tally counts only those single cells, so it may show none even though the model failed every time.
 - **Read `failed_calls()` before you allow more calls.** It has how many calls threw, how many gave broken bounds, and the first that did either, with its kind, the ranges that the model was given and the reason. That's the message that was thrown, or the number of bounds returned and wanted, or the first measurement whose bound is broken. Each row of `widenings` has the same. They speak only of that search's own calls, so withholding starts again from none.
 - **Your model runs with your floating-point traps and rounding direction,** but never flushes to zero. So a trap stops the program in a search, as it would in a direct call. A flag that you raised, or that any call of your model left raised, is still raised afterward. The library's own work fires no trap and raises no flag.
 - **Only `max_calls` cuts a search short.** Throwing doesn't, and canceling the thread inside the model aborts the program.
 - **`max_calls` bounds the time and the memory.** If it runs out, the limits still hold but may be wider than they need be, and `tally().not_asked` isn't 0. With the example's model, 4 million calls took 2 s, and left 2 million regions of about 220 bytes each. Withholding a measurement makes a second set of regions, which is often larger.
 - **Withholding doesn't finish a search that was cut short.** What the first search's calls didn't reach stays in every row's limits, so a measurement can then seem to make no difference when it does. Before you say that one doesn't matter, check that both ends of the limit are settled, in its row and with all the evidence.
-- **To show the reasons,** `paving.region(i)` has a region's ranges, its verdict, the model's bounds and the measurement that they missed. `paving.without("drag sled", predict, max_calls)` gives the regions with that measurement withheld.
+- **To show the reasons,** `paving.region(i)` has a region's ranges, its verdict, the model's bounds, and the name and range of the measurement that they missed. `paving.without("drag sled", predict, max_calls)` gives the regions with that measurement withheld.
 
 ## Aim at one unknown
 An ordinary search spreads its calls over the whole grid. If the question is about the speed, spend them on its two ends:

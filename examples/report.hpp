@@ -2,7 +2,7 @@
 #ifndef REPORT_HPP
 #define REPORT_HPP
 
-#include <cstdlib>
+#include <optional>
 #include <string>
 #include <vector>
 
@@ -74,18 +74,33 @@ inline std::string speed_row(const feasible::Limits &limits, const feasible::Tal
 // Rounds a range inward, unless it's so narrow that its ends would then cross.
 inline std::string inward(feasible::Range range) {
   std::string low = rounded_up("%g", range.low), high = rounded_down("%g", range.high);
-  if (std::atof(low.c_str()) <= std::atof(high.c_str())) return low + " to " + high;
+  if (read_back(low) <= read_back(high)) return low + " to " + high;
   return unrounded(range.low) + " to " + unrounded(range.high);
+}
+
+inline bool misses(feasible::Range a, feasible::Range b) {
+  return a.high < b.low || b.high < a.low;
+}
+
+// Rounds bounds outward, to the fewest decimals that don't hide their missing the measurement. With
+// enough decimals they're exact, so the loop ends.
+inline std::string outward(feasible::Range bounds, std::optional<feasible::Range> measured) {
+  for (int decimals = 1;; decimals++) {
+    const std::string format = "%." + std::to_string(decimals) + "f";
+    const std::string low = rounded_down(format.c_str(), bounds.low);
+    const std::string high = rounded_up(format.c_str(), bounds.high);
+    const bool hides_miss = measured && misses(bounds, *measured) &&
+                            !misses({read_back(low), read_back(high)}, *measured);
+    if (!hides_miss) return low + " to " + high;
+  }
 }
 
 // Describes a region that the skid marks exclude. The sentence stays true if the region is rounded
 // inward, and what it predicts is rounded outward.
 inline std::string exclusion(const feasible::Region &region) {
   feasible::Range speed = region.ranges[0], friction = region.ranges[1];
-  feasible::Range marks = region.predicted[0];
   return "Excluded: " + inward(speed) + " km/h at friction " + inward(friction) + " leaves " +
-         rounded_down("%.1f", marks.low) + " to " + rounded_up("%.1f", marks.high) + " m of " +
-         region.excluded_by + ".";
+         outward(region.predicted[0], region.missed) + " m of " + region.excluded_by + ".";
 }
 
 }  // namespace report

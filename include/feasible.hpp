@@ -18,6 +18,7 @@
 #include <string>
 #include <string_view>
 #include <tuple>
+#include <type_traits>
 #include <utility>
 #include <vector>
 
@@ -138,6 +139,19 @@ struct Region {
   std::vector<Range> predicted;  // what the model returned for those ranges, if it did
   std::string excluded_by;       // the first measurement that was missed, if any was
   std::string failure;           // the message of what the model threw, if it did
+
+  // The range of the measurement that `excluded_by` names.
+  std::optional<Range> missed = std::nullopt;
+
+  // As with a Limit, taking a Region apart binds just the first six members.
+  template <std::size_t at>
+  auto &get() {
+    return std::get<at>(std::tie(cells, ranges, verdict, predicted, excluded_by, failure));
+  }
+  template <std::size_t at>
+  const auto &get() const {
+    return std::get<at>(std::tie(cells, ranges, verdict, predicted, excluded_by, failure));
+  }
 };
 
 namespace detail {
@@ -403,7 +417,10 @@ class Paving {
     }
 
     region.verdict = detail::to_verdict(found.verdict);
-    if (region.verdict == Verdict::excluded) region.excluded_by = name_at(found.verdict.excluded);
+    if (region.verdict == Verdict::excluded) {
+      region.excluded_by = name_at(found.verdict.excluded);
+      region.missed = feasible_Paving_evidence(&handle_).data[found.verdict.excluded].range;
+    }
     if (!found.answer.is_some) return region;
 
     const feasible_Answer &answer = found.answer.value;
@@ -546,11 +563,17 @@ class Paving {
 
 }  // namespace feasible
 
-// These go with Limit::get.
+// These go with Limit::get and Region::get.
 template <>
 struct std::tuple_size<feasible::Limit> : std::integral_constant<std::size_t, 4> {};
 template <std::size_t at>
 struct std::tuple_element<at, feasible::Limit>
     : std::tuple_element<at, std::tuple<std::string, feasible::Range, bool, bool>> {};
+
+template <>
+struct std::tuple_size<feasible::Region> : std::integral_constant<std::size_t, 6> {};
+template <std::size_t at>
+struct std::tuple_element<at, feasible::Region>
+    : std::remove_reference<decltype(std::declval<feasible::Region &>().get<at>())> {};
 
 #endif

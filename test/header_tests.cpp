@@ -60,6 +60,17 @@ static void a_limit_can_be_built_from_four_members_and_taken_apart_into_them() {
   CHECK(copied_name == "y" && is_range(copied_range, 2, 7) && copied_low && !copied_high);
 }
 
+static void a_region_can_be_built_from_six_members_and_taken_apart_into_them() {
+  Region region{{{0, 2}}, {{0, 4}}, Verdict::excluded, {{1, 5}}, "ruler", "none"};
+  auto &[cells, ranges, verdict, predicted, excluded_by, failure] = region;
+  CHECK(cells[0].end == 2 && is_range(ranges[0], 0, 4) && verdict == Verdict::excluded);
+  CHECK(is_range(predicted[0], 1, 5) && excluded_by == "ruler" && failure == "none");
+  excluded_by = "tape";
+
+  const auto [_1, _2, _3, _4, copied_name, _6] = region;
+  CHECK(copied_name == "tape");
+}
+
 static void a_model_that_throws_leaves_its_cells_in_the_limits() {
   Paving paving = pave_x({2.5, 3.5}, [](Ranges ranges) {
     if (ranges[0].high == 8) throw std::domain_error("not UTF-8: \xff");
@@ -155,6 +166,7 @@ static void regions_say_why_they_got_their_verdicts() {
   Region slow = region_at(paving, 1);
   CHECK(slow.verdict == Verdict::excluded && slow.excluded_by == "ruler");
   CHECK(is_range(slow.ranges.at(0), 0, 2) && is_range(slow.predicted.at(0), 0, 20));
+  CHECK(is_range(slow.missed.value(), 25, 45) && !region_at(paving, 2).missed);
   CHECK(region_at(paving, 2).verdict == Verdict::overlaps);
   CHECK(region_at(paving, 3).verdict == Verdict::consistent);
   CHECK(region_at(paving, 6).verdict == Verdict::bad_bounds);
@@ -365,6 +377,7 @@ static void a_measurement_is_corrected_by_name_with_no_call() {
   CHECK(calls == 0 && revised.model_calls() == 0 && has_counts(revised.failed_calls(), 0, 0));
   Region slow = region_at(revised, 4);
   CHECK(slow.excluded_by == "camera" && is_range(slow.predicted.at(1), 4, 5));
+  CHECK(is_range(slow.missed.value(), 5.5, 13.5));
   CHECK(region_at(revised, 0).failure == "too slow");
   CHECK(region_at(first.corrected("marks", {5.5, 10.5}), 4).excluded_by == "marks");
 
@@ -625,6 +638,7 @@ int main() {
   limits_have_their_unknowns_names();
   limits_say_which_ends_are_settled();
   a_limit_can_be_built_from_four_members_and_taken_apart_into_them();
+  a_region_can_be_built_from_six_members_and_taken_apart_into_them();
   a_model_that_throws_leaves_its_cells_in_the_limits();
   a_model_that_returns_nothing_excludes_nothing();
   the_model_runs_in_its_callers_rounding_direction();
