@@ -151,6 +151,28 @@ static void a_row_ends_with_its_failed_calls_whatever_else_it_says() {
   CHECK(report::row(std::nullopt, {}, failed) == "  nothing on the grid fits" + note);
 }
 
+static std::vector<Range> speed_as_both(std::span<const Range> ranges) {
+  return {ranges[0], ranges[0]};
+}
+
+static Paving pave_speed(std::int64_t max_calls) {
+  return Paving({Unknown::evenly("speed", 0, 16, 16)},
+                {{"marks", {4.5, 10.5}}, {"camera", {2.5, 13.5}}}, speed_as_both, max_calls);
+}
+
+static std::string row_of(const Paving &paving) {
+  return report::row(paving.limits(), paving.tally(), paving.failed_calls());
+}
+
+static void a_row_counts_unasked_regions_and_does_not_blame_the_calls() {
+  const Paving sharper =
+      pave_speed(100).corrected("marks", {6.5, 9.5}).sharpened("speed", speed_as_both, 100);
+  CHECK(sharper.model_calls() == 2);
+  CHECK(row_of(sharper) == "    6.00  to 10.00   (regions not asked: 2)");
+  CHECK(row_of(pave_speed(3)) == "    0.00* to 16.00*  (regions not asked: 4)");
+  CHECK(row_of(pave_speed(100)) == "    4.00  to 11.00 ");
+}
+
 static void a_speed_row_tells_of_open_ends_and_not_of_unasked_regions() {
   auto limits = [](bool is_low_settled, bool is_high_settled) -> Limits {
     return std::vector<Limit>{
@@ -338,6 +360,7 @@ int main() {
   printing_neither_follows_nor_changes_its_callers_rounding();
   a_row_is_rounded_outward_and_shows_any_trouble();
   a_row_ends_with_its_failed_calls_whatever_else_it_says();
+  a_row_counts_unasked_regions_and_does_not_blame_the_calls();
   a_speed_row_tells_of_open_ends_and_not_of_unasked_regions();
   a_speed_row_names_the_other_grids_in_order_before_its_other_notes();
   a_speed_row_warns_of_just_the_grids_that_its_own_search_reaches();
