@@ -173,6 +173,32 @@ static void a_row_counts_unasked_regions_and_does_not_blame_the_calls() {
   CHECK(row_of(pave_speed(100)) == "    4.00  to 11.00 ");
 }
 
+static void a_rows_note_is_true_of_its_regions_however_the_paving_was_made() {
+  std::mt19937_64 random(1);
+  for (int round = 0; round < 500; round++) {
+    Paving paving = pave_speed(random() % 20);
+    for (int step = 0; step < 6; step++) {
+      int unasked = 0;
+      for (std::size_t index = 0; index < paving.region_count(); index++) {
+        unasked += paving.region(index).predicted.empty();
+      }
+      const std::string row = row_of(paving);
+      CHECK(row.substr(std::min(row.find('('), row.size())) ==
+            (unasked ? "(regions not asked: " + std::to_string(unasked) + ")" : ""));
+
+      const char *name = random() % 2 ? "marks" : "camera";
+      const std::int64_t calls = random() % 20;
+      const double low = random() % 20 / 2.0;
+      switch (random() % 4) {
+        case 0: paving = paving.corrected(name, {low, low + random() % 10}); break;
+        case 1: paving = paving.sharpened("speed", speed_as_both, calls); break;
+        case 2: paving = paving.without(name, speed_as_both, calls); break;
+        default: paving = paving.aimed_without(name, "speed", speed_as_both, calls);
+      }
+    }
+  }
+}
+
 static void a_speed_row_tells_of_open_ends_and_not_of_unasked_regions() {
   auto limits = [](bool is_low_settled, bool is_high_settled) -> Limits {
     return std::vector<Limit>{
@@ -360,6 +386,7 @@ int main() {
   printing_neither_follows_nor_changes_its_callers_rounding();
   a_row_is_rounded_outward_and_shows_any_trouble();
   a_row_ends_with_its_failed_calls_whatever_else_it_says();
+  a_rows_note_is_true_of_its_regions_however_the_paving_was_made();
   a_row_counts_unasked_regions_and_does_not_blame_the_calls();
   a_speed_row_tells_of_open_ends_and_not_of_unasked_regions();
   a_speed_row_names_the_other_grids_in_order_before_its_other_notes();
