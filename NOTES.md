@@ -48,6 +48,7 @@
 - A wrong number of bounds is the reason given even if one of them is broken too. A withheld measurement's bound still has to be sound, and is named if it's the first that isn't.
 - The model runs on its caller's thread. Each call begins with just the traps and the rounding direction that the caller had set, even for the SSE unit alone, whatever an earlier call did to them. Flushing to zero is off while the model runs. The caller has its own mode again afterward.
 - A call of the model finds the flags as the call before it left them, or else as the caller did. A flag that was raised before the search, or as any call ended, is raised afterward, even if a later call cleared it. No other flag is, and no other call of the library changes a flag.
+- In the example's first table, a row has `(regions not asked: N)` whenever its tally has any, whatever the reason.
 - In the example's report, a row whose search had a failed call ends with `(failed calls: N; first: REASON)`, after its other notes, even if nothing fits. N is the two counts together.
-- The example's second table, "Speed alone:", notes the speed's open ends where the first would say that the calls ran out. It marks the grid's ends with `*` too, and doesn't repeat the footnote. The notes of other unknowns' grids come in the unknowns' order, before the row's other notes.
+- The example's second table, "Speed alone:", notes the speed's open ends where the first would count the regions not asked. It marks the grid's ends with `*` too, and doesn't repeat the footnote. The notes of other unknowns' grids come in the unknowns' order, before the row's other notes.
 - The example rounds a number's exact binary value, so an upper limit a hair above 1.55 prints as 1.56. Its "Excluded" line rounds the predicted bounds outward, and the region inward, except that a range too narrow for that is shown unrounded. The bounds get the fewest decimals, one or more and the same for both, with which they still miss the measurement when they're read back as the nearest doubles.

@@ -129,6 +129,7 @@ Paving sharper = revised.sharpened("speed", predict, max_calls);
 
 - **An excluded region stays excluded as long as its bounds miss some measurement.** If the new range meets them, and they miss no other, the region counts again, since speeds in it may now fit. So the limits can widen as well as narrow.
 - **An end that was settled may move, or be open again.** A region that a search would now split gives way to its two halves, not asked. Sharpen the new paving before you report it or withhold from it, since withholding doesn't ask about those halves.
+- **Sharpening settles a corrected paving's limits, but it may take a new search to judge everything between them.** Halves that hold no open end stay not asked, however many calls you allow. The example's first table then notes `(regions not asked: N)`, as it does when the calls run out.
 - **It's a paving like any other,** and the first one doesn't change. It counts no calls and no failed calls, though a cell where the model failed is still there with its message.
 - **Correcting a withheld measurement puts it back in use.** Correcting another leaves it withheld.
 - **It makes a second set of regions.** With seven unknowns, correcting 670,000 regions took 0.4 s and 150 MB more.

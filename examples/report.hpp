@@ -50,7 +50,7 @@ inline std::string findings(const feasible::Limits &limits, const feasible::Tall
   std::string text;
   for (const feasible::Limit &limit : *limits) text += column(limit);
   text += failed_cells_note(tally);
-  if (tally.not_asked > 0) text += "  (the calls ran out)";
+  if (tally.not_asked > 0) text += "  (regions not asked: " + std::to_string(tally.not_asked) + ")";
   return text;
 }
 

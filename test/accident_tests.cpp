@@ -135,7 +135,7 @@ static void a_row_is_rounded_outward_and_shows_any_trouble() {
   CHECK(report::row(limits, clean, {}) == ends);
   CHECK(report::row(limits, failed, {}) == ends + "  (the model failed in places)");
   CHECK(report::row(limits, broken, {}) == ends + "  (the model failed in places)");
-  CHECK(report::row(limits, cut_short, {}) == ends + "  (the calls ran out)");
+  CHECK(report::row(limits, cut_short, {}) == ends + "  (regions not asked: 1)");
   CHECK(report::row(std::nullopt, clean, {}) == "  nothing on the grid fits");
 }
 
@@ -147,7 +147,7 @@ static void a_row_ends_with_its_failed_calls_whatever_else_it_says() {
   troubled.model_failed = troubled.not_asked = 1;
   CHECK(report::row(limits, {}, failed) == ends + note);
   CHECK(report::row(limits, troubled, failed) ==
-        ends + "  (the model failed in places)  (the calls ran out)" + note);
+        ends + "  (the model failed in places)  (regions not asked: 1)" + note);
   CHECK(report::row(std::nullopt, {}, failed) == "  nothing on the grid fits" + note);
 }
 

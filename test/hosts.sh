@@ -80,12 +80,12 @@ notes() {
 run_edited skid.hpp 's/{"drag sled", {0.65, 0.75}},/& {"camera", {60, 80}},/'
 notes >$out/notes.txt
 diff - $out/notes.txt <<'END'
-(the calls ran out)  (failed calls: 1000000; first: the model returned 4 bounds for 5 measurements)
-(the calls ran out)
-(the calls ran out)
-(the calls ran out)
-(the calls ran out)
-(the calls ran out)
+(regions not asked: 1000001)  (failed calls: 1000000; first: the model returned 4 bounds for 5 measurements)
+(regions not asked: 1000001)
+(regions not asked: 1000001)
+(regions not asked: 1000001)
+(regions not asked: 1000001)
+(regions not asked: 1000001)
 END
 
 # Here the speeds begin at 0, where the formulas throw.
@@ -93,7 +93,7 @@ run_edited accident.cpp "s/30, 130, 400/0, 130, 520/; s/1'000'000/20'000/"
 notes >$out/notes.txt
 head -n 1 $out/notes.txt >$out/first.txt
 diff - $out/first.txt <<'END'
-(the calls ran out)  (failed calls: 14316; first: the formulas only hold for positive values)
+(regions not asked: 11071)  (failed calls: 14316; first: the formulas only hold for positive values)
 END
 
 # Here the model throws just once, at slow reactions that only withholding reaches.
@@ -109,10 +109,10 @@ diff - $out/notes.txt <<'END'
 
 END
 
-# With few calls, the second table says which ends are open, and never that the calls ran out.
+# With few calls, the second table says which ends are open, and never counts unasked regions.
 run_edited accident.cpp "s/1'000'000/100/"
 sed '1,/^Speed alone:$/d' $out/edited.txt >$out/speed.txt
-sed -n '1s/^[^(]*//p; /ran out/p' $out/speed.txt >$out/first.txt
+sed -n '1s/^[^(]*//p; /not asked/p' $out/speed.txt >$out/first.txt
 echo '(more may fit beyond the grid of reaction, s)  (both ends open)' | diff - $out/first.txt
 
 # Without the drag sled, it's this grid for the friction that stops the speed short of 64.75.
