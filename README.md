@@ -101,6 +101,8 @@ int main() {
 - **Only `max_calls` cuts a search short.** Throwing doesn't, and canceling the thread inside the model aborts the program.
 - **`max_calls` bounds the time and the memory.** If it runs out, the limits still hold but may be wider than they need be, and `tally().not_asked` isn't 0. With the example's model, 4 million calls took 2 s, and left 2 million regions of about 220 bytes each. Withholding a measurement makes a second set of regions, which is often larger.
 - **Withholding doesn't finish a search that was cut short.** What the first search's calls didn't reach stays in every row's limits, so a measurement can then seem to make no difference when it does. Before you say that one doesn't matter, check that both ends of the limit are settled, in its row and with all the evidence.
+- **`paving.evidence()` gives what a paving was judged by:** each measurement's name and present range, in order. A withheld one runs from minus infinity to infinity.
+- **A measurement that's already withheld still gets a row in `widenings`,** and that row shows no change, however much the measurement matters. Look at `evidence()` before you say that one doesn't.
 - **To show the reasons,** `paving.region(i)` has a region's ranges, its verdict, the model's bounds, and the name and range of the measurement that they missed. `paving.without("drag sled", predict, max_calls)` gives the regions with that measurement withheld.
 
 ## Aim at one unknown

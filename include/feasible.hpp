@@ -388,6 +388,17 @@ class Paving {
   Paving(const Paving &) = default;
   Paving &operator=(const Paving &) = default;
 
+  // The measurements that the regions were judged by, in order, with any corrections. One that's
+  // withheld runs from minus infinity to infinity.
+  std::vector<Measurement> evidence() const {
+    feasible_MeasurementSlice found = feasible_Paving_evidence(&handle_);
+    std::vector<Measurement> measurements;
+    for (std::size_t at = 0; at < found.size; at++) {
+      measurements.push_back({name_at(at), found.data[at].range});
+    }
+    return measurements;
+  }
+
   // The limits hold every region that isn't excluded.
   Limits limits() const {
     detail::Heap heap;
@@ -446,7 +457,8 @@ class Paving {
     return sharper;
   }
 
-  // Withholds each measurement in turn, with at most max_calls more calls for each.
+  // Withholds each measurement in turn, with at most max_calls more calls for each. One that's
+  // already withheld gets a row too, which shows no change however much it matters.
   std::vector<Widening> widenings(const Model &model, std::int64_t max_calls) const {
     return withhold_each(no_aim, model, max_calls);
   }

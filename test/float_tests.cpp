@@ -182,6 +182,7 @@ static void no_other_call_changes_a_trap_or_a_flag() {
     return std::vector<Range>{ranges[0], {NAN, NAN}};
   }, 100);
   const std::function<void()> actions[] = {
+      [&] { paving.evidence(); },
       [&] { paving.limits(); },
       [&] { paving.tally(); },
       [&] { paving.model_calls(); },

@@ -398,6 +398,37 @@ static void a_corrected_paving_outlives_its_original_and_can_be_searched() {
   CHECK(speeds(paving.corrected("marks", {4.5, 10.5}).limits()) == "4 settled to 11 settled");
 }
 
+static bool has_evidence(const Paving &paving, Range marks, Range camera) {
+  const std::vector<Measurement> evidence = paving.evidence();
+  return evidence.size() == 2 && evidence[0].name == "marks" && evidence[1].name == "camera" &&
+         is_range(evidence[0].range, marks.low, marks.high) &&
+         is_range(evidence[1].range, camera.low, camera.high);
+}
+
+static void a_paving_gives_the_evidence_that_it_was_judged_by() {
+  const Range withheld{-INFINITY, INFINITY};
+  const Paving first({Unknown::evenly("speed", 0, 16, 16)},
+                     {{"marks", {4.5, 10.5}}, {"camera", {2.5, 13.5}}}, two_witness_model, 100);
+  CHECK(has_evidence(first, {4.5, 10.5}, {2.5, 13.5}));
+
+  const Paving revised =
+      first.without("marks", two_witness_model, 100).corrected("camera", {3.5, 13.5});
+  CHECK(has_evidence(revised, withheld, {3.5, 13.5}));
+  CHECK(has_evidence(revised.sharpened("speed", two_witness_model, 100), withheld, {3.5, 13.5}));
+  CHECK(has_evidence(revised.corrected("marks", {5.5, 10.5}), {5.5, 10.5}, {3.5, 13.5}));
+  CHECK(has_evidence(revised.aimed_without("camera", "speed", two_witness_model, 100), withheld,
+                     withheld));
+  CHECK(has_evidence(first, {4.5, 10.5}, {2.5, 13.5}));
+  CHECK(Paving({{"x", {0, 1}}}, {}, direct_model, 0).evidence().empty());
+}
+
+static void a_measurement_that_is_already_withheld_gets_a_row_with_no_change() {
+  const Paving rest = pave_for_witnesses().without("ann", two_witness_model, 100);
+  const Widening row = rest.widenings(two_witness_model, 100).at(0);
+  CHECK(row.withheld == "ann" && is_range(row.limits.value()[0].range, 4, 11));
+  CHECK(is_range(rest.limits().value()[0].range, 4, 11));
+}
+
 static void a_bad_correction_is_refused() {
   using Invalid = std::invalid_argument;
   const Paving first = pave_x({2.5, 6.5});
@@ -660,6 +691,8 @@ int main() {
   a_bad_aimed_search_is_refused_before_any_call();
   a_measurement_is_corrected_by_name_with_no_call();
   a_corrected_paving_outlives_its_original_and_can_be_searched();
+  a_paving_gives_the_evidence_that_it_was_judged_by();
+  a_measurement_that_is_already_withheld_gets_a_row_with_no_change();
   a_bad_correction_is_refused();
   a_million_calls_on_seven_unknowns_take_only_seconds();
   every_search_keeps_its_callers_rounding_for_the_model_and_afterward();
