@@ -154,6 +154,7 @@ Nothing is proved of values beyond the grid. A speed outside unflagged limits ma
 - It's consistent only if those bounds lie inside every measurement.
 - Any other region is undecided, with the right reason: its bounds overlap, the model failed, its bounds were broken, or it wasn't asked about. If it was asked about, it's a single cell.
 - Each count in a tally is the number of regions with that verdict.
+- All of that is true of the very evidence that the paving gives you. So a region is excluded just when the model's bounds for it aren't broken, and miss some of that evidence.
 
 **The calls**
 - No search calls the model more than `max_calls` times. `widenings` makes one search for each measurement, gives each your `max_calls` and any aim, and makes no other call.
@@ -188,15 +189,16 @@ What's said here of the model's calls and answers is proved of `ask`, a one-line
 - The header refuses a negative `max_calls`, an empty model, a name that no measurement or no unknown has, and an index that no region has. The library refuses to withhold or correct a position that has no measurement, or to aim at one that has no unknown.
 
 ## What's only tested
-- The C++ header, which carries values across, looks up names and a region's ranges, turns the model's exceptions into failures, and gives each search its own copy of the arguments. The proofs rely on those not changing during a call.
+- The C++ header, which carries values across, looks up names, a region's ranges and the range that it missed, turns the model's exceptions into failures, and gives each search its own copy of the arguments. The proofs rely on those not changing during a call.
 - That a paving that you've corrected is unchanged in C++, even with several threads at work. Inside the library, the compiler only lets a correction read it.
 - Where a region is cut, and the order of the search. With calls to spare, the verdicts and limits are compared with a plain version that looks at every cell.
 - That an aimed search's calls are just those that the rules allow, with the ends taking turns, and that aimed withholding goes on as long as it has something to ask about. Each call is compared with a plain version that looks at every region, with corrections among the searches.
-- The wording of the reason for broken bounds, and the example's notes of failed calls and open ends.
+- The wording of the reason for broken bounds, and the example's notes of failed calls, open ends and regions not asked.
 - The spacing and order of the lines between `Unknown::evenly`'s ends, and which fault a refusal names.
 - That the model and its caller keep their floating-point traps, flags and rounding direction. The header has separate code for processors other than x86-64, which hasn't been tried on one.
 - That a lack of memory doesn't abort the program.
 - The example's physics, against algebra and simulated accidents. Nothing checks that your own model's bounds are true.
-- The example's warnings and its rounding, which relies on a `printf` that follows the rounding direction, as glibc's does.
+- That the example and this page's program warn of each grid's ends. The first is tried on drawn grids, and the second on every set of flags for three unknowns.
+- That the "Excluded" line's figures hold the model's bounds and miss the measurement, and the example's other rounding, which relies on a `printf` that follows the rounding direction, as glibc's does.
 
 test/hosts.sh builds and runs the C++ tests and the two whole programs above, and compares the example's output with this page.

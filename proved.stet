@@ -1,14 +1,14 @@
 // What an expert relies on, stated in real values and not in cells or verdicts.
 
 import ./feasible { Paving, Widening }
-import ./src/evidence { Answer, Measurement, is_usable }
+import ./src/evidence { Answer, Measurement, is_justified, is_usable }
 import ./src/failures { Calls }
 import ./src/grid { Span, Unknown, are_ranges_of, holds, is_grid_cell }
 import ./src/problem { is_good_problem }
 import ./src/range { Range }
 import ./src/search { Region, ask, is_kept }
 import ./src/summary { Limit }
-import ./src/withholding { is_withheld_from }
+import ./src/withholding { is_ruled_out, is_withheld_from }
 
 spec fn is_in_starting_ranges(point: [F64], unknowns: [Unknown]) -> Bool {
   point.size == unknowns.size and every axis in 0..point.size {
@@ -364,6 +364,18 @@ pub proof fn a_tally_hides_no_trouble(paving: Paving) {
     == any region in paving.regions() { region.answer is some(:failed(_)) }
   claim (paving.tally().bad_bounds > 0) == any region in paving.regions() {
     region.answer is some(:bounds(bounds)) and not is_usable(bounds, paving.evidence())
+  }
+}
+
+// Whatever was withheld or corrected on the way, the evidence that a paving gives accounts for each
+// of its verdicts. In particular, a region is excluded just when its bounds miss some of it.
+pub proof fn a_paving_gives_the_evidence_that_judged_it(paving: Paving) {
+  claim every region in paving.regions() {
+    is_justified(region.verdict, region.answer, paving.evidence())
+  }
+
+  claim every region in paving.regions() {
+    (region.verdict is :excluded(_)) == is_ruled_out(region, paving.evidence())
   }
 }
 
