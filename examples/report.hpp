@@ -2,6 +2,8 @@
 #ifndef REPORT_HPP
 #define REPORT_HPP
 
+#include <cfenv>
+#include <cstdlib>
 #include <optional>
 #include <string>
 #include <vector>
@@ -69,6 +71,16 @@ inline std::string speed_row(const feasible::Limits &limits, const feasible::Tal
   const feasible::Limit &speed = limits->at(0);
   return column(speed) + other_grids_notes(*limits) + failed_cells_note(tally) +
          open_ends_note(speed) + failed_calls_note(failed);
+}
+
+// The number nearest to a decimal, whatever direction is set.
+inline double read_back(const std::string &text) {
+  std::fenv_t before;
+  std::fegetenv(&before);
+  std::fesetenv(FE_DFL_ENV);
+  const double value = std::strtod(text.c_str(), nullptr);
+  std::fesetenv(&before);
+  return value;
 }
 
 // Rounds a range inward, unless it's so narrow that its ends would then cross.

@@ -5,7 +5,6 @@
 #include <cfenv>
 #include <charconv>
 #include <cstdio>
-#include <cstdlib>
 #include <string>
 
 // printf rounds the number's exact value, in the direction that's set. Scaling it first, as in
@@ -26,16 +25,6 @@ inline std::string rounded_down(const char *format, double value) {
 
 inline std::string rounded_up(const char *format, double value) {
   return rounded_toward(FE_UPWARD, format, value);
-}
-
-// The number nearest to a decimal, whatever direction is set.
-inline double read_back(const std::string &text) {
-  std::fenv_t before;
-  std::fegetenv(&before);
-  std::fesetenv(FE_DFL_ENV);
-  const double value = std::strtod(text.c_str(), nullptr);
-  std::fesetenv(&before);
-  return value;
 }
 
 // The shortest decimal that reads back as the very same number.
