@@ -6,8 +6,7 @@
 #include "../examples/report.hpp"
 #include "../examples/skid.hpp"
 #include "check.hpp"
-
-using namespace feasible;
+#include "problems.hpp"
 
 static Paving pave(std::int64_t cells, double least_friction, std::int64_t max_calls) {
   return Paving({Unknown::evenly("speed", 30, 130, cells),
@@ -151,32 +150,23 @@ static void a_row_ends_with_its_failed_calls_whatever_else_it_says() {
   CHECK(report::row(std::nullopt, {}, failed) == "  nothing on the grid fits" + note);
 }
 
-static std::vector<Range> speed_as_both(std::span<const Range> ranges) {
-  return {ranges[0], ranges[0]};
-}
-
-static Paving pave_speed(std::int64_t max_calls) {
-  return Paving({Unknown::evenly("speed", 0, 16, 16)},
-                {{"marks", {4.5, 10.5}}, {"camera", {2.5, 13.5}}}, speed_as_both, max_calls);
-}
-
 static std::string row_of(const Paving &paving) {
   return report::row(paving.limits(), paving.tally(), paving.failed_calls());
 }
 
 static void a_row_counts_unasked_regions_and_does_not_blame_the_calls() {
   const Paving sharper =
-      pave_speed(100).corrected("marks", {6.5, 9.5}).sharpened("speed", speed_as_both, 100);
+      pave_speed().corrected("marks", {6.5, 9.5}).sharpened("speed", speed_as_both, 100);
   CHECK(sharper.model_calls() == 2);
   CHECK(row_of(sharper) == "    6.00  to 10.00   (regions not asked: 2)");
-  CHECK(row_of(pave_speed(3)) == "    0.00* to 16.00*  (regions not asked: 4)");
-  CHECK(row_of(pave_speed(100)) == "    4.00  to 11.00 ");
+  CHECK(row_of(pave_speed(speed_as_both, 3)) == "    0.00* to 16.00*  (regions not asked: 4)");
+  CHECK(row_of(pave_speed()) == "    4.00  to 11.00 ");
 }
 
 static void a_rows_note_is_true_of_its_regions_however_the_paving_was_made() {
   std::mt19937_64 random(1);
   for (int round = 0; round < 500; round++) {
-    Paving paving = pave_speed(random() % 20);
+    Paving paving = pave_speed(speed_as_both, random() % 20);
     for (int step = 0; step < 6; step++) {
       int unasked = 0;
       for (std::size_t index = 0; index < paving.region_count(); index++) {

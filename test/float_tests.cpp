@@ -7,13 +7,7 @@
 #include <functional>
 
 #include "check.hpp"
-
-using namespace feasible;
-using Ranges = std::span<const Range>;
-
-static const std::vector<Unknown> speeds = {Unknown::evenly("speed", 0, 16, 16)};
-static const std::vector<Measurement> marks_and_camera = {{"marks", {4.5, 10.5}},
-                                                          {"camera", {2.5, 13.5}}};
+#include "problems.hpp"
 
 static volatile std::sig_atomic_t faulty_calls = 0;
 
@@ -25,7 +19,7 @@ static std::vector<Range> faulty_model(Ranges ranges) {
 }
 
 static Paving pave_with_faulty_model(std::int64_t max_calls) {
-  return Paving(speeds, {{"root", {1, 2}}}, faulty_model, max_calls);
+  return Paving({speed_grid}, {{"root", {1, 2}}}, faulty_model, max_calls);
 }
 
 // Runs the action in a process of its own, with the trap for invalid operations on.
@@ -66,9 +60,7 @@ static void a_faulty_models_flag_outlasts_a_search_that_rounds_upward() {
 
 static void finding_a_nan_among_the_bounds_fires_no_trap() {
   feenableexcept(FE_INVALID);
-  const Paving paving(speeds, marks_and_camera, [](Ranges ranges) {
-    return std::vector<Range>{ranges[0], {NAN, NAN}};
-  }, 100);
+  const Paving paving = pave_speed(nan_for_the_camera);
   CHECK(paving.failed_calls().bad_bounds == 31 && paving.tally().bad_bounds == 16);
   CHECK(fegetexcept() == FE_INVALID);
   std::fesetenv(FE_DFL_ENV);
@@ -125,13 +117,11 @@ static void raise_flag(int flag) {
   fesetexcept(flag);
 }
 
-static std::vector<Range> speed_as_both(Ranges ranges) { return {ranges[0], ranges[0]}; }
-
 // Each of these makes five or more calls.
 static std::vector<std::function<void(const Model &)>> every_kind_of_search() {
-  static const Paving unasked(speeds, marks_and_camera, speed_as_both, 0);
-  static const Paving paving(speeds, marks_and_camera, speed_as_both, 100);
-  return {[](const Model &model) { Paving(speeds, marks_and_camera, model, 100); },
+  static const Paving unasked = pave_speed(speed_as_both, 0);
+  static const Paving paving = pave_speed();
+  return {[](const Model &model) { pave_speed(model); },
           [](const Model &model) { unasked.sharpened("speed", model, 100); },
           [](const Model &model) { paving.without("marks", model, 100); },
           [](const Model &model) { paving.widenings(model, 100); },
@@ -164,7 +154,7 @@ static void every_search_gives_the_model_its_callers_traps_and_keeps_every_flag(
           left_raised = std::fetestexcept(FE_ALL_EXCEPT);
           if (calls == 3) feenableexcept(FE_ALL_EXCEPT & ~left_raised);
 
-          if (calls == 1) return {ranges[0], {NAN, NAN}};
+          if (calls == 1) return nan_for_the_camera(ranges);
           if (calls == 2) throw std::domain_error("out of luck");
           if (calls == 3) return {{-4e-324, 16}, {4e-324, INFINITY}};
           return speed_as_both(ranges);
@@ -178,9 +168,7 @@ static void every_search_gives_the_model_its_callers_traps_and_keeps_every_flag(
 
 // A caller may well read the results before it looks at the flags.
 static void no_other_call_changes_a_trap_or_a_flag() {
-  const Paving paving(speeds, marks_and_camera, [](Ranges ranges) {
-    return std::vector<Range>{ranges[0], {NAN, NAN}};
-  }, 100);
+  const Paving paving = pave_speed(nan_for_the_camera);
   const std::function<void()> actions[] = {
       [&] { paving.evidence(); },
       [&] { paving.limits(); },
@@ -191,7 +179,7 @@ static void no_other_call_changes_a_trap_or_a_flag() {
       [&] { paving.corrected("marks", {6.5, 9.5}); },
       [&] { paving.corrected("marks", {NAN, 9.5}); },
       [&] { paving.sharpened("sped", speed_as_both, 100); },
-      [] { Paving(speeds, marks_and_camera, speed_as_both, 0); },
+      [] { pave_speed(speed_as_both, 0); },
       [] { Paving({{"speed", {0, NAN}}}, {}, speed_as_both, 100); },
       [] { Paving({{"\xff", {0, 1}}}, {}, speed_as_both, 100); },
       [] { Unknown::evenly("speed", -1e308, 1e308, 7); },

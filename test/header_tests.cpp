@@ -5,9 +5,7 @@
 #include <utility>
 
 #include "check.hpp"
-
-using namespace feasible;
-using Ranges = std::span<const Range>;
+#include "problems.hpp"
 
 // Once this many allocations have been made, all others fail. If it's negative, none does.
 static thread_local int allocations_left = -1;
@@ -21,13 +19,6 @@ static thread_local int allocations_left = -1;
 }
 [[gnu::noinline]] void operator delete(void *block) noexcept { std::free(block); }
 [[gnu::noinline]] void operator delete(void *block, std::size_t) noexcept { std::free(block); }
-
-static std::vector<Range> direct_model(Ranges ranges) { return {ranges.begin(), ranges.end()}; }
-
-// One unknown, whose eight cells run from 0 to 8, and one measurement of it.
-static Paving pave_x(Range measured, const Model &model = direct_model, std::int64_t calls = 100) {
-  return Paving({Unknown::evenly("x", 0, 8, 8)}, {{"ruler", measured}}, model, calls);
-}
 
 static void limits_have_their_unknowns_names() {
   Paving paving({Unknown::evenly("x", 0, 8, 8), {"y", {1, 10, 100, 1000}}},
@@ -177,15 +168,8 @@ static void regions_say_why_they_got_their_verdicts() {
         "there's no region at that index");
 }
 
-static std::vector<Range> two_witness_model(Ranges ranges) { return {ranges[0], ranges[0]}; }
-
-static Paving pave_for_witnesses() {
-  return Paving({Unknown::evenly("x", 0, 16, 16)}, {{"ann", {2.5, 6.5}}, {"bo", {4.5, 10.5}}},
-                two_witness_model, 100);
-}
-
 static void widenings_name_what_was_withheld() {
-  std::vector<Widening> widenings = pave_for_witnesses().widenings(two_witness_model, 100);
+  std::vector<Widening> widenings = pave_for_witnesses().widenings(speed_as_both, 100);
   CHECK(widenings.size() == 2);
   CHECK(widenings[0].withheld == "ann" && is_range(widenings[0].limits.value()[0].range, 4, 11));
   CHECK(widenings[1].withheld == "bo" && is_range(widenings[1].limits.value()[0].range, 2, 7));
@@ -196,10 +180,9 @@ static void each_search_gets_the_allowance_that_was_given() {
   int calls = 0;
   Model counting_model = [&](Ranges ranges) {
     calls++;
-    return two_witness_model(ranges);
+    return speed_as_both(ranges);
   };
-  Paving cut_short({Unknown::evenly("x", 0, 16, 16)}, {{"ann", {2.5, 6.5}}, {"bo", {4.5, 10.5}}},
-                   counting_model, 3);
+  Paving cut_short = pave_for_witnesses(counting_model, 3);
   CHECK(std::exchange(calls, 0) == 3 && cut_short.model_calls() == 3);
 
   Paving paving = pave_for_witnesses();
@@ -220,10 +203,9 @@ static void each_search_gets_the_allowance_that_was_given() {
 static void a_widening_shows_a_failure_that_only_its_own_search_met() {
   Model patchy_model = [](Ranges ranges) {
     if (ranges[0].low >= 12) throw std::domain_error("too fast");
-    return two_witness_model(ranges);
+    return speed_as_both(ranges);
   };
-  Paving paving({Unknown::evenly("x", 0, 16, 16)}, {{"ann", {2.5, 6.5}}, {"bo", {4.5, 10.5}}},
-                patchy_model, 100);
+  Paving paving = pave_for_witnesses(patchy_model);
   std::vector<Widening> widenings = paving.widenings(patchy_model, 100);
   CHECK(paving.tally().model_failed == 0);
   CHECK(widenings[0].tally.model_failed == 4 && widenings[1].tally.model_failed == 0);
@@ -243,18 +225,13 @@ static bool is_first(const FailedCalls &failed, Fault fault, Range speed, std::s
          is_range(first.ranges[0], speed.low, speed.high);
 }
 
-static Paving pave_speed(const Model &model, std::int64_t calls = 100) {
-  return Paving({Unknown::evenly("speed", 0, 8, 8)},
-                {{"marks", {2.5, 3.5}}, {"camera", {0.5, 7.5}}}, model, calls);
-}
-
 static void a_call_that_threw_has_the_message_that_its_region_would() {
   auto check = [](auto thrown, std::string_view reason) {
     Model model = [&](Ranges) -> std::vector<Range> { throw thrown; };
-    FailedCalls failed = pave_speed(model, 3).failed_calls();
+    FailedCalls failed = pave_short_grid(model, 3).failed_calls();
     CHECK(has_counts(failed, 3, 0) && is_first(failed, Fault::threw, {0, 8}, reason));
-    CHECK(pave_speed(model).region(0).failure == reason);
-    CHECK(has_counts(pave_speed(model, 0).failed_calls(), 0, 0));
+    CHECK(pave_short_grid(model).region(0).failure == reason);
+    CHECK(has_counts(pave_short_grid(model, 0).failed_calls(), 0, 0));
   };
   for (const char *message : {"no data", "", "not UTF-8: \xff"}) {
     check(std::domain_error(message), message);
@@ -264,9 +241,9 @@ static void a_call_that_threw_has_the_message_that_its_region_would() {
 
 static void a_call_with_broken_bounds_says_what_was_wrong_with_them() {
   auto check = [](std::vector<Range> bounds, std::string_view reason) {
-    FailedCalls failed = pave_speed([&](Ranges ranges) {
+    FailedCalls failed = pave_short_grid([&](Ranges ranges) {
       if (is_range(ranges[0], 0, 4)) throw std::domain_error("too slow");
-      return is_range(ranges[0], 0, 8) ? bounds : two_witness_model(ranges);
+      return is_range(ranges[0], 0, 8) ? bounds : speed_as_both(ranges);
     }).failed_calls();
     CHECK(has_counts(failed, 1, 1) && is_first(failed, Fault::bad_bounds, {0, 8}, reason));
   };
@@ -280,9 +257,9 @@ static void a_call_with_broken_bounds_says_what_was_wrong_with_them() {
 static void a_row_has_the_failed_calls_of_the_paving_behind_it() {
   Model model = [](Ranges ranges) {
     if (is_range(ranges[0], 7, 8)) throw std::domain_error("off the table");
-    return two_witness_model(ranges);
+    return speed_as_both(ranges);
   };
-  Paving paving = pave_speed(model), rest = paving.without("marks", model, 100);
+  Paving paving = pave_short_grid(model), rest = paving.without("marks", model, 100);
   std::vector<Widening> widenings = paving.widenings(model, 100);
   for (const FailedCalls &failed : {rest.failed_calls(), widenings[0].failed_calls}) {
     CHECK(has_counts(failed, 1, 0) && is_first(failed, Fault::threw, {7, 8}, "off the table"));
@@ -290,14 +267,6 @@ static void a_row_has_the_failed_calls_of_the_paving_behind_it() {
   CHECK(has_counts(widenings[1].failed_calls, 0, 0) && has_counts(paving.failed_calls(), 0, 0));
   CHECK(has_counts(rest.without("camera", model, 100).failed_calls(), 0, 0));
 }
-
-// The speed comes second, behind an unknown that's fixed.
-static Paving pave_with_no_calls() {
-  return Paving({{"mass", {3, 3}}, Unknown::evenly("speed", 0, 16, 16)},
-                {{"marks", {4.5, 10.5}}, {"camera", {2.5, 13.5}}}, direct_model, 0);
-}
-
-static std::vector<Range> speed_as_both(Ranges ranges) { return {ranges[1], ranges[1]}; }
 
 static std::string speeds(const Limits &limits) {
   const Limit &speed = limits.value().at(1);
@@ -309,43 +278,45 @@ static std::string speeds(const Limits &limits) {
 }
 
 static void sharpening_aims_at_the_unknown_that_was_named() {
-  const Paving first = pave_with_no_calls(), sharper = first.sharpened("speed", speed_as_both, 100);
+  const Paving first = unasked_mass_and_speed();
+  const Paving sharper = first.sharpened("speed", ignoring_mass, 100);
   CHECK(speeds(sharper.limits()) == "4 settled to 11 settled" && sharper.model_calls() == 12);
   CHECK(speeds(first.limits()) == "0 open to 16 open" && first.region_count() == 1);
-  CHECK(speeds(first.sharpened("speed", speed_as_both, 4).limits()) == "0 open to 12 open");
-  CHECK(first.sharpened("mass", speed_as_both, 100).model_calls() < 12);
+  CHECK(speeds(first.sharpened("speed", ignoring_mass, 4).limits()) == "0 open to 12 open");
+  CHECK(first.sharpened("mass", ignoring_mass, 100).model_calls() < 12);
 
   Paving failing = first.sharpened("speed", [](Ranges ranges) {
     if (ranges[1].low == 0) throw std::domain_error("too slow");
-    return speed_as_both(ranges);
+    return ignoring_mass(ranges);
   }, 100);
   CHECK(has_counts(failing.failed_calls(), 5, 0));
   CHECK(failing.failed_calls().first->reason == "too slow");
 }
 
 static void withholding_aims_at_the_unknown_that_was_named() {
-  const Paving sharper = pave_with_no_calls().sharpened("speed", speed_as_both, 100);
-  Paving rest = sharper.aimed_without("marks", "speed", speed_as_both, 100);
+  const Paving sharper = unasked_mass_and_speed().sharpened("speed", ignoring_mass, 100);
+  Paving rest = sharper.aimed_without("marks", "speed", ignoring_mass, 100);
   CHECK(speeds(rest.limits()) == "2 settled to 14 settled" && rest.model_calls() == 6);
-  CHECK(sharper.aimed_without("marks", "mass", speed_as_both, 100).model_calls() == 0);
-  CHECK(sharper.aimed_without("marks", "speed", speed_as_both, 5).model_calls() == 5);
-  CHECK(sharper.without("marks", speed_as_both, 100).model_calls() == 8);
+  CHECK(sharper.aimed_without("marks", "mass", ignoring_mass, 100).model_calls() == 0);
+  CHECK(sharper.aimed_without("marks", "speed", ignoring_mass, 5).model_calls() == 5);
+  CHECK(sharper.without("marks", ignoring_mass, 100).model_calls() == 8);
 
-  std::vector<Widening> rows = sharper.aimed_widenings("speed", speed_as_both, 100);
+  std::vector<Widening> rows = sharper.aimed_widenings("speed", ignoring_mass, 100);
   CHECK(rows[0].withheld == "marks" && speeds(rows[0].limits) == "2 settled to 14 settled");
   CHECK(rows[1].withheld == "camera" && speeds(rows[1].limits) == "4 settled to 11 settled");
   CHECK(rows[0].tally.not_asked == 5);
-  CHECK(speeds(sharper.aimed_widenings("speed", speed_as_both, 5)[0].limits) ==
+  CHECK(speeds(sharper.aimed_widenings("speed", ignoring_mass, 5)[0].limits) ==
         "2 settled to 14 open");
 }
 
 static void a_bad_aimed_search_is_refused_before_any_call() {
-  const Paving first = pave_with_no_calls(), sharper = first.sharpened("speed", speed_as_both, 100);
-  const Paving no_evidence({Unknown::evenly("speed", 0, 16, 16)}, {}, direct_model, 0);
+  const Paving first = unasked_mass_and_speed();
+  const Paving sharper = first.sharpened("speed", ignoring_mass, 100);
+  const Paving no_evidence({speed_grid}, {}, direct_model, 0);
   int calls = 0;
   const Model counting_model = [&](Ranges ranges) {
     calls++;
-    return speed_as_both(ranges);
+    return ignoring_mass(ranges);
   };
   auto check = [&](const char *aim, const Model &model, int max_calls, std::string_view message) {
     auto refusal = [](auto action) { return thrown_by<std::invalid_argument>(action); };
@@ -367,10 +338,9 @@ static void a_measurement_is_corrected_by_name_with_no_call() {
   const Model model = [&](Ranges ranges) {
     calls++;
     if (ranges[0].low == 0) throw std::domain_error("too slow");
-    return two_witness_model(ranges);
+    return speed_as_both(ranges);
   };
-  const Paving first({Unknown::evenly("speed", 0, 16, 16)},
-                     {{"marks", {4.5, 10.5}}, {"camera", {2.5, 13.5}}}, model, 100);
+  const Paving first = pave_speed(model);
   const int first_calls = std::exchange(calls, 0);
 
   Paving revised = first.corrected("camera", {5.5, 13.5});
@@ -386,14 +356,14 @@ static void a_measurement_is_corrected_by_name_with_no_call() {
 }
 
 static void a_corrected_paving_outlives_its_original_and_can_be_searched() {
-  Paving paving = pave_with_no_calls().sharpened("speed", speed_as_both, 100);
+  Paving paving = unasked_mass_and_speed().sharpened("speed", ignoring_mass, 100);
   paving = paving.corrected("marks", {4.5, 12.5});
   CHECK(speeds(paving.limits()) == "4 settled to 16 open");
 
-  paving = paving.sharpened("speed", speed_as_both, 100);
+  paving = paving.sharpened("speed", ignoring_mass, 100);
   CHECK(speeds(paving.limits()) == "4 settled to 13 settled");
 
-  paving = paving.without("marks", speed_as_both, 100);
+  paving = paving.without("marks", ignoring_mass, 100);
   CHECK(speeds(paving.limits()) == "2 settled to 14 settled");
   CHECK(speeds(paving.corrected("marks", {4.5, 10.5}).limits()) == "4 settled to 11 settled");
 }
@@ -407,24 +377,23 @@ static bool has_evidence(const Paving &paving, Range marks, Range camera) {
 
 static void a_paving_gives_the_evidence_that_it_was_judged_by() {
   const Range withheld{-INFINITY, INFINITY};
-  const Paving first({Unknown::evenly("speed", 0, 16, 16)},
-                     {{"marks", {4.5, 10.5}}, {"camera", {2.5, 13.5}}}, two_witness_model, 100);
+  const Paving first = pave_speed();
   CHECK(has_evidence(first, {4.5, 10.5}, {2.5, 13.5}));
 
   const Paving revised =
-      first.without("marks", two_witness_model, 100).corrected("camera", {3.5, 13.5});
+      first.without("marks", speed_as_both, 100).corrected("camera", {3.5, 13.5});
   CHECK(has_evidence(revised, withheld, {3.5, 13.5}));
-  CHECK(has_evidence(revised.sharpened("speed", two_witness_model, 100), withheld, {3.5, 13.5}));
+  CHECK(has_evidence(revised.sharpened("speed", speed_as_both, 100), withheld, {3.5, 13.5}));
   CHECK(has_evidence(revised.corrected("marks", {5.5, 10.5}), {5.5, 10.5}, {3.5, 13.5}));
-  CHECK(has_evidence(revised.aimed_without("camera", "speed", two_witness_model, 100), withheld,
+  CHECK(has_evidence(revised.aimed_without("camera", "speed", speed_as_both, 100), withheld,
                      withheld));
   CHECK(has_evidence(first, {4.5, 10.5}, {2.5, 13.5}));
   CHECK(Paving({{"x", {0, 1}}}, {}, direct_model, 0).evidence().empty());
 }
 
 static void a_measurement_that_is_already_withheld_gets_a_row_with_no_change() {
-  const Paving rest = pave_for_witnesses().without("ann", two_witness_model, 100);
-  const Widening row = rest.widenings(two_witness_model, 100).at(0);
+  const Paving rest = pave_for_witnesses().without("ann", speed_as_both, 100);
+  const Widening row = rest.widenings(speed_as_both, 100).at(0);
   CHECK(row.withheld == "ann" && is_range(row.limits.value()[0].range, 4, 11));
   CHECK(is_range(rest.limits().value()[0].range, 4, 11));
 }
@@ -444,7 +413,7 @@ static void a_bad_correction_is_refused() {
     }
   }
   CHECK(is_range(first.limits().value()[0].range, 2, 7));
-  CHECK(pave_with_no_calls().corrected("marks", {5.5, INFINITY}).region_count() == 1);
+  CHECK(unasked_mass_and_speed().corrected("marks", {5.5, INFINITY}).region_count() == 1);
 }
 
 // Each end is held by hundreds of thousands of regions, so no call can afford to look at them all.
@@ -475,25 +444,24 @@ static void every_search_keeps_its_callers_rounding_for_the_model_and_afterward(
       CHECK(observed_rounding() == callers);
       std::fesetround(calls % 2 ? FE_UPWARD : FE_DOWNWARD);
       if (++calls % 2 == 0) throw std::domain_error("out of luck");
-      return two_witness_model(ranges);
+      return speed_as_both(ranges);
     };
     auto check_search = [&] {
       CHECK(std::exchange(calls, 0) >= 2);
       CHECK(observed_rounding() == callers);
     };
 
-    Paving paving({Unknown::evenly("x", 0, 16, 16)}, {{"ann", {2.5, 6.5}}, {"bo", {4.5, 10.5}}},
-                  untidy_model, 100);
+    Paving paving = pave_for_witnesses(untidy_model);
     check_search();
     paving.without("ann", untidy_model, 100);
     check_search();
     paving.widenings(untidy_model, 100);
     check_search();
-    paving.aimed_without("ann", "x", untidy_model, 100);
+    paving.aimed_without("ann", "speed", untidy_model, 100);
     check_search();
-    paving.aimed_widenings("x", untidy_model, 100);
+    paving.aimed_widenings("speed", untidy_model, 100);
     check_search();
-    pave_speed(two_witness_model, 0).sharpened("speed", untidy_model, 100);
+    pave_short_grid(speed_as_both, 0).sharpened("speed", untidy_model, 100);
     check_search();
     paving.corrected("ann", {3.5, 6.5});
     CHECK(observed_rounding() == callers);
@@ -507,7 +475,7 @@ static void a_lack_of_memory_throws_or_leaves_limits_that_hold() {
   const Paving earlier = pave_for_witnesses();
   const Model patchy_model = [](Ranges ranges) {
     if (ranges[0].high == 16) throw std::domain_error("the formulas don't hold at such a speed");
-    return two_witness_model(ranges);
+    return speed_as_both(ranges);
   };
   auto holds = [](const Limits &limits, double low, double high) {
     return limits && limits->at(0).range.low <= low && high <= limits->at(0).range.high;
@@ -516,13 +484,13 @@ static void a_lack_of_memory_throws_or_leaves_limits_that_hold() {
   for (int allowed = 0, left = 0; left == 0; allowed++) {
     allocations_left = allowed;
     try {
-      Paving paving({Unknown::evenly("x", 0, 16, 16)}, {{"ann", {2.5, 6.5}}, {"bo", {4.5, 10.5}}},
-                    patchy_model, 100);
+      Paving paving = pave_for_witnesses(patchy_model);
       CHECK(holds(paving.limits(), 4.5, 6.5));
       CHECK(holds(earlier.without("ann", patchy_model, 100).limits(), 4.5, 10.5));
       CHECK(holds(earlier.widenings(patchy_model, 100)[1].limits, 2.5, 6.5));
-      CHECK(holds(earlier.aimed_widenings("x", patchy_model, 100)[0].limits, 4.5, 10.5));
-      CHECK(holds(pave_speed(patchy_model, 0).sharpened("speed", patchy_model, 9).limits(), 3, 3));
+      CHECK(holds(earlier.aimed_widenings("speed", patchy_model, 100)[0].limits, 4.5, 10.5));
+      const Paving unasked = pave_short_grid(patchy_model, 0);
+      CHECK(holds(unasked.sharpened("speed", patchy_model, 9).limits(), 3, 3));
       CHECK(holds(earlier.corrected("ann", {2.5, 8.5}).limits(), 4.5, 8.5));
       CHECK(region_at(paving, 15).failure == "the formulas don't hold at such a speed");
       CHECK(paving.failed_calls().first.value().reason == region_at(paving, 15).failure);
@@ -535,10 +503,10 @@ static void a_lack_of_memory_throws_or_leaves_limits_that_hold() {
 }
 
 static void a_measurement_is_withheld_by_name() {
-  Paving rest = pave_for_witnesses().without("ann", two_witness_model, 100);
+  Paving rest = pave_for_witnesses().without("ann", speed_as_both, 100);
   CHECK(is_range(rest.limits().value()[0].range, 4, 11));
   CHECK(region_at(rest, 0).excluded_by == "bo");
-  CHECK(thrown_by<std::invalid_argument>([&] { rest.without("cy", two_witness_model, 9); }) ==
+  CHECK(thrown_by<std::invalid_argument>([&] { rest.without("cy", speed_as_both, 9); }) ==
         "no measurement is named \"cy\"");
 }
 
@@ -559,15 +527,15 @@ static void a_model_that_edits_the_callers_grid_loses_nothing() {
   CHECK(paving.limits() && is_range(paving.limits()->at(0).range, 2, 7));
 }
 
-static bool are_witness_limits(const Limits &limits, double low, double high) {
-  return limits && limits->size() == 1 && limits->at(0).name == "x" &&
+static bool are_speed_limits(const Limits &limits, double low, double high) {
+  return limits && limits->size() == 1 && limits->at(0).name == "speed" &&
          is_range(limits->at(0).range, low, high);
 }
 
 // The model overwrites everything that a call was given, including the paving that it was made on.
 static void each_search_answers_for_its_arguments_as_they_were() {
-  std::vector<Unknown> unknowns = {Unknown::evenly("x", 0, 16, 16)};
-  std::vector<Measurement> evidence = {{"ann", {2.5, 6.5}}, {"bo", {4.5, 10.5}}};
+  std::vector<Unknown> unknowns = {speed_grid};
+  std::vector<Measurement> evidence = witnesses;
   std::string name;
   Paving paving = pave_for_witnesses();
   const Model meddling_model = [&](Ranges ranges) {
@@ -575,36 +543,36 @@ static void each_search_answers_for_its_arguments_as_they_were() {
     for (double &line : unknowns[0].lines) line = NAN;
     evidence[1].range = {20, 30};
     name = "bo";
-    paving = Paving({{"y", {50, 60}}}, {{"cy", {0, 1}}, {"di", {0, 1}}}, two_witness_model, 9);
-    return two_witness_model(ranges);
+    paving = Paving({{"y", {50, 60}}}, {{"cy", {0, 1}}, {"di", {0, 1}}}, speed_as_both, 9);
+    return speed_as_both(ranges);
   };
 
   paving = Paving(unknowns, evidence, meddling_model, 100);
-  CHECK(are_witness_limits(paving.limits(), 4, 7) && region_at(paving, 8).excluded_by == "ann");
+  CHECK(are_speed_limits(paving.limits(), 4, 7) && region_at(paving, 8).excluded_by == "ann");
 
   name = "ann";
-  CHECK(are_witness_limits(paving.without(name, meddling_model, 100).limits(), 4, 11));
+  CHECK(are_speed_limits(paving.without(name, meddling_model, 100).limits(), 4, 11));
 
   paving = pave_for_witnesses();
   std::vector<Widening> widenings = paving.widenings(meddling_model, 100);
-  CHECK(widenings[0].withheld == "ann" && are_witness_limits(widenings[0].limits, 4, 11));
-  CHECK(widenings[1].withheld == "bo" && are_witness_limits(widenings[1].limits, 2, 7));
+  CHECK(widenings[0].withheld == "ann" && are_speed_limits(widenings[0].limits, 4, 11));
+  CHECK(widenings[1].withheld == "bo" && are_speed_limits(widenings[1].limits, 2, 7));
 
-  name = "x";
-  paving = pave_for_witnesses().without("ann", two_witness_model, 0);
-  CHECK(are_witness_limits(paving.sharpened(name, meddling_model, 100).limits(), 4, 11));
+  name = "speed";
+  paving = pave_for_witnesses().without("ann", speed_as_both, 0);
+  CHECK(are_speed_limits(paving.sharpened(name, meddling_model, 100).limits(), 4, 11));
 
-  name = "x";
+  name = "speed";
   paving = pave_for_witnesses();
-  CHECK(are_witness_limits(paving.aimed_widenings(name, meddling_model, 100)[1].limits, 2, 7));
+  CHECK(are_speed_limits(paving.aimed_widenings(name, meddling_model, 100)[1].limits, 2, 7));
 }
 
 static void threads_may_share_a_paving_whose_model_failed() {
   const Model model = [](Ranges ranges) {
     if (ranges[0].low == 7) throw std::domain_error("off the table");
-    return is_range(ranges[0], 0, 8) ? std::vector<Range>() : two_witness_model(ranges);
+    return is_range(ranges[0], 0, 8) ? std::vector<Range>() : speed_as_both(ranges);
   };
-  const Paving paving = pave_speed(model);
+  const Paving paving = pave_short_grid(model);
   std::vector<std::jthread> threads;
   for (int i = 0; i < 4; i++) {
     threads.emplace_back([&] {
@@ -629,7 +597,7 @@ static void threads_may_share_a_paving() {
   for (int i = 0; i < 4; i++) {
     threads.emplace_back([&] {
       for (int round = 0; round < 200; round++) {
-        Paving rest = paving.without("bo", two_witness_model, 100);
+        Paving rest = paving.without("bo", speed_as_both, 100);
         CHECK(is_range(paving.limits().value()[0].range, 4, 7));
         CHECK(is_range(rest.limits().value()[0].range, 2, 7));
       }
@@ -638,13 +606,13 @@ static void threads_may_share_a_paving() {
 }
 
 static void threads_may_sharpen_one_paving() {
-  const Paving begun = pave_with_no_calls().sharpened("speed", speed_as_both, 4);
+  const Paving begun = unasked_mass_and_speed().sharpened("speed", ignoring_mass, 4);
   std::vector<std::jthread> threads;
   for (int i = 0; i < 4; i++) {
     threads.emplace_back([&] {
       for (int round = 0; round < 200; round++) {
-        CHECK(begun.sharpened("speed", speed_as_both, 100).model_calls() == 8);
-        CHECK(begun.aimed_without("marks", "speed", speed_as_both, 100).model_calls() == 3);
+        CHECK(begun.sharpened("speed", ignoring_mass, 100).model_calls() == 8);
+        CHECK(begun.aimed_without("marks", "speed", ignoring_mass, 100).model_calls() == 3);
         CHECK(speeds(begun.limits()) == "0 open to 12 open");
       }
     });
@@ -658,8 +626,8 @@ static void threads_may_correct_one_paving() {
     threads.emplace_back([&, high] {
       for (int round = 0; round < 200; round++) {
         Paving revised = paving.corrected("ann", {2.5, high - 0.5});
-        CHECK(are_witness_limits(revised.sharpened("x", two_witness_model, 9).limits(), 4, high));
-        CHECK(are_witness_limits(paving.limits(), 4, 7));
+        CHECK(are_speed_limits(revised.sharpened("speed", speed_as_both, 9).limits(), 4, high));
+        CHECK(are_speed_limits(paving.limits(), 4, 7));
       }
     });
   }
