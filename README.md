@@ -201,4 +201,4 @@ What's said here of the model's calls and answers is proved of `ask`, a one-line
 - That the example and this page's program warn of each grid's ends. The first is tried on drawn grids, and the second on every set of flags for three unknowns.
 - That the "Excluded" line's figures hold the model's bounds and miss the measurement, and the example's other rounding, which relies on a `printf` that follows the rounding direction, as glibc's does.
 
-test/hosts.sh builds and runs the C++ tests and the two whole programs above, and compares the example's output with this page.
+The scripts in test/ build and run the C++ tests and the two whole programs above, and compare the example's output with this page.

@@ -1,5 +1,5 @@
 // Gives the `print` of README.md's program each way in which three unknowns can reach the ends of
-// their grids. test/hosts.sh cuts it out of that page, and reads what it prints.
+// their grids. test/readme.sh cuts it out of that page, and reads what it prints.
 #include "sample_without_main.hpp"
 
 int main() {
