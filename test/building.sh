@@ -1,5 +1,5 @@
 # Builds the library, and the C++ programs that call it. Each script in this folder reads this file
-# first. They run side by side in the package's folder, so each has a build of its own.
+# first, from the package's folder, and gets a build of its own.
 set -eu
 
 out=dist/test/$(basename "$0" .sh)

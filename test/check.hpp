@@ -1,4 +1,4 @@
-// What the C++ tests share.
+// The ways of checking that the C++ tests share.
 #ifndef CHECK_HPP
 #define CHECK_HPP
 
@@ -15,6 +15,8 @@
 
 #include "feasible.hpp"
 
+using namespace feasible;
+
 #define CHECK(...)                                                              \
   do {                                                                          \
     if (!(__VA_ARGS__)) {                                                       \
@@ -23,8 +25,39 @@
     }                                                                           \
   } while (0)
 
-inline bool is_range(feasible::Range range, double low, double high) {
+inline bool is_range(Range range, double low, double high) {
   return range.low == low && range.high == high;
+}
+
+inline bool has_counts(const FailedCalls &failed, std::int64_t threw, std::int64_t bad_bounds) {
+  return failed.threw == threw && failed.bad_bounds == bad_bounds &&
+         failed.first.has_value() == (threw + bad_bounds > 0);
+}
+
+// Returns the one region that has the cell.
+inline Region region_at(const Paving &paving, std::int64_t cell) {
+  std::vector<Region> found;
+  for (std::size_t index = 0; index < paving.region_count(); index++) {
+    Region region = paving.region(index);
+    if (region.cells[0].start <= cell && cell < region.cells[0].end) found.push_back(region);
+  }
+  CHECK(found.size() == 1);
+  return found[0];
+}
+
+// Describes the limits of the speed, which is the last unknown.
+inline std::string speeds(const Limits &limits) {
+  const Limit &speed = limits.value().back();
+  auto end = [](double value, bool is_settled) {
+    return std::to_string(static_cast<int>(value)) + (is_settled ? " settled" : " open");
+  };
+  return end(speed.range.low, speed.is_low_settled) + " to " +
+         end(speed.range.high, speed.is_high_settled);
+}
+
+inline bool are_speed_limits(const Limits &limits, double low, double high) {
+  return limits && limits->size() == 1 && limits->at(0).name == "speed" &&
+         is_range(limits->at(0).range, low, high);
 }
 
 // How doubles and long doubles round just now, as seen from their arithmetic. A processor may have

@@ -1,13 +1,76 @@
-// Tests that the library leaves a caller's floating-point traps and flags to that caller.
+// Tests that the library leaves a caller's rounding direction, traps and flags to that caller.
 #include <sys/wait.h>
 #include <unistd.h>
 
 #include <cmath>
 #include <csignal>
 #include <functional>
+#include <utility>
 
 #include "check.hpp"
 #include "problems.hpp"
+
+static void the_model_runs_in_its_callers_rounding_direction() {
+  volatile double tiny = 1e-30;
+  int upward_calls = 0;
+  std::fesetround(FE_UPWARD);
+  Paving paving = pave_x({2.5, 6.5}, [&](Ranges ranges) {
+    volatile double sum = 1 + tiny;
+    upward_calls += sum > 1;
+    std::fesetround(FE_DOWNWARD);
+    return direct_model(ranges);
+  });
+  CHECK(upward_calls == 11 && std::fegetround() == FE_UPWARD && 1 + tiny > 1);
+  std::fesetround(FE_TONEAREST);
+}
+
+#ifdef __x86_64__
+// Interval libraries often set the direction of the SSE unit alone, since it does all doubles.
+static void a_model_that_relies_on_the_sse_direction_loses_nothing() {
+  volatile double large = 1e16;
+  _MM_SET_ROUNDING_MODE(_MM_ROUND_UP);
+  Paving paving({{"x", {0.25, 0.75}}}, {{"ruler", {0.4, 0.6}}}, [&](Ranges ranges) {
+    volatile double minus_low = -ranges[0].low - large, high = ranges[0].high + large;
+    return std::vector<Range>{{-(minus_low + large), high - large}};
+  }, 9);
+  CHECK(paving.limits() && is_range(paving.limits()->at(0).range, 0.25, 0.75));
+  std::fesetround(FE_TONEAREST);
+}
+#endif
+
+static void every_search_keeps_its_callers_rounding_for_the_model_and_afterward() {
+  under_every_rounding([] {
+    const std::vector<bool> callers = observed_rounding();
+    int calls = 0;
+    Model untidy_model = [&](Ranges ranges) {
+      CHECK(observed_rounding() == callers);
+      std::fesetround(calls % 2 ? FE_UPWARD : FE_DOWNWARD);
+      if (++calls % 2 == 0) throw std::domain_error("out of luck");
+      return speed_as_both(ranges);
+    };
+    auto check_search = [&] {
+      CHECK(std::exchange(calls, 0) >= 2);
+      CHECK(observed_rounding() == callers);
+    };
+
+    Paving paving = pave_for_witnesses(untidy_model);
+    check_search();
+    paving.without("ann", untidy_model, 100);
+    check_search();
+    paving.widenings(untidy_model, 100);
+    check_search();
+    paving.aimed_without("ann", "speed", untidy_model, 100);
+    check_search();
+    paving.aimed_widenings("speed", untidy_model, 100);
+    check_search();
+    pave_short_grid(speed_as_both, 0).sharpened("speed", untidy_model, 100);
+    check_search();
+    paving.corrected("ann", {3.5, 6.5});
+    CHECK(observed_rounding() == callers);
+    CHECK(thrown_by<std::invalid_argument>([&] { pave_x({3, 2}); }) != "nothing was thrown");
+    CHECK(observed_rounding() == callers);
+  });
+}
 
 static volatile std::sig_atomic_t faulty_calls = 0;
 
@@ -210,10 +273,15 @@ static void a_flag_that_was_raised_before_its_trap_was_on_fires_nothing() {
 }
 
 int main() {
-  every_search_gives_the_model_its_callers_traps_and_keeps_every_flag();
-  no_other_call_changes_a_trap_or_a_flag();
-  a_flag_that_was_raised_before_its_trap_was_on_fires_nothing();
+  the_model_runs_in_its_callers_rounding_direction();
+#ifdef __x86_64__
+  a_model_that_relies_on_the_sse_direction_loses_nothing();
+#endif
+  every_search_keeps_its_callers_rounding_for_the_model_and_afterward();
   a_faulty_model_traps_in_a_search_as_it_does_when_called_directly();
   a_faulty_models_flag_outlasts_a_search_that_rounds_upward();
   finding_a_nan_among_the_bounds_fires_no_trap();
+  every_search_gives_the_model_its_callers_traps_and_keeps_every_flag();
+  no_other_call_changes_a_trap_or_a_flag();
+  a_flag_that_was_raised_before_its_trap_was_on_fires_nothing();
 }

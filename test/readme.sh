@@ -28,7 +28,7 @@ END
 
 the_pages_program_warns_just_when_an_end_of_some_grid_is_reached() {
   readme_block cpp | sed '/^int main/,$d' >"$scratch/sample_without_main.hpp"
-  run test/readme_tests.cpp -I"$scratch" >"$scratch/printed"
+  run test/readme_warnings.cpp -I"$scratch" >"$scratch/printed"
   sort -u "$scratch/printed" >"$scratch/distinct"
   diff - "$scratch/distinct" <<'END'
 no end reached: 1 to 2 m/s
