@@ -1,14 +1,4 @@
-// An unknown whose cells are one unit wide, and run from 0.
-fn unit_grid(name: Str, cells: Size) -> Unknown {
-  Unknown { name, lines: List.filled_by(cells + 1, at => F64(at)) }
-}
-
-fn measured(name: Str, low: F64, high: F64) -> Measurement {
-  Measurement { name, range: Range { low, high } }
-}
-
-// Predicts each unknown itself.
-fn direct_model(ranges: [Range]) -> Answer { :bounds(ranges) }
+import ./tests/helpers { direct_model, measured, speed_as_both, unit_grid }
 
 fn pave_directly(unknowns: [Unknown], evidence: [Measurement]) -> Paving {
   Paving.new(unknowns, evidence, 10_000, direct_model)
@@ -162,16 +152,13 @@ test "a failure isn't tallied if the calls run out before it's narrowed to one c
   expect paving.tally() == Tally { not_asked: 8 }
 }
 
-// Predicts x twice, as if two witnesses had seen it.
-fn two_witness_model(ranges: [Range]) -> Answer { :bounds([ranges[0], ranges[0]]) }
-
 fn pave_for_witnesses(ann: (F64, F64), bo: (F64, F64), max_calls: Size = 100) -> Paving {
   evidence = [measured("ann", ann.0, ann.1), measured("bo", bo.0, bo.1)]
-  Paving.new([unit_grid("x", 16)], evidence, max_calls, two_witness_model)
+  Paving.new([unit_grid("speed", 16)], evidence, max_calls, speed_as_both)
 }
 
 fn widened_ends(paving: Paving, max_calls: Size) -> List<List<(F64, F64)>?> {
-  paving.widenings(max_calls, two_witness_model).map(widening => ends_of(widening.limits))
+  paving.widenings(max_calls, speed_as_both).map(widening => ends_of(widening.limits))
 }
 
 test "withholding a measurement widens the limits to what the other allows" {
@@ -190,7 +177,7 @@ test "a region that misses both stays excluded, by the other, with no call" {
   paving = pave_for_witnesses((20.0, 30.0), (40.0, 50.0))
   expect paving.regions().map(region => region.verdict) == [:excluded(0)]
 
-  rest = paving.without(0, 100, two_witness_model)
+  rest = paving.without(0, 100, speed_as_both)
   expect rest.regions().map(region => region.verdict) == [:excluded(1)]
   expect rest.model_calls() == 0
 }
@@ -202,19 +189,19 @@ test "with no calls to spend, a reopened region counts in full" {
 test "a widening's tally shows that its own calls ran out" {
   paving = pave_for_witnesses((2.5, 6.5), (4.5, 10.5))
   expect paving.tally() == Tally { consistent: 1, overlaps: 2, excluded: 3 }
-  expect paving.widenings(1, two_witness_model).map(widening => widening.tally) == [
+  expect paving.widenings(1, speed_as_both).map(widening => widening.tally) == [
     Tally { consistent: 3, overlaps: 1, not_asked: 3, excluded: 1 },
     Tally { consistent: 2, overlaps: 1, not_asked: 1, excluded: 3 },
   ]
 }
 
 fn patchy_model(ranges: [Range]) -> Answer {
-  if ranges[0].low >= 12.0 { :failed([]) } else { two_witness_model(ranges) }
+  if ranges[0].low >= 12.0 { :failed([]) } else { speed_as_both(ranges) }
 }
 
 test "a widening's tally shows that the model failed where only that search went" {
   evidence = [measured("ann", 2.5, 6.5), measured("bo", -1.0, 10.5)]
-  paving = Paving.new([unit_grid("x", 16)], evidence, 100, patchy_model)
+  paving = Paving.new([unit_grid("speed", 16)], evidence, 100, patchy_model)
   expect paving.tally().model_failed == 0
 
   widenings = paving.widenings(100, patchy_model)
@@ -234,13 +221,13 @@ test "after a search that was cut short, a measurement that matters can seem not
   expect widened_ends(finished, 100)[0] == [(2.0, 7.0)]
 
   cut_short = pave_for_witnesses((2.5, 3.5), (2.5, 6.5), max_calls: 3)
-  row = cut_short.widenings(100, two_witness_model)[0]
+  row = cut_short.widenings(100, speed_as_both)[0]
   expect row.limits == cut_short.limits() and row.tally.not_asked == 2
 }
 
 test "with every measurement withheld, the whole grid is consistent" {
-  first = pave_for_witnesses((2.5, 6.5), (4.5, 10.5)).without(0, 100, two_witness_model)
-  second = first.without(1, 100, two_witness_model)
+  first = pave_for_witnesses((2.5, 6.5), (4.5, 10.5)).without(0, 100, speed_as_both)
+  second = first.without(1, 100, speed_as_both)
   expect second.regions().all(region => region.verdict == :consistent)
   expect ends_of(second.limits()) == [(0.0, 16.0)]
 }

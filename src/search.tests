@@ -1,13 +1,9 @@
+import ../tests/helpers { direct_model, measured, unit_grid }
 import ./grid { whole_box }
 
 // One unknown, x, whose eight cells run from 0 to 8. It was measured at 2.5 to 6.5.
-const unknowns: List<Unknown> = [Unknown { name: "x", lines: List.filled_by(9, at => F64(at)) }]
-
-const readings: List<Measurement> = [
-  Measurement { name: "x", range: Range { low: 2.5, high: 6.5 } },
-]
-
-fn exact_model(ranges: [Range]) -> Answer { :bounds([ranges[0]]) }
+const unknowns: List<Unknown> = [unit_grid("x", 8)]
+const readings: List<Measurement> = [measured("x", 2.5, 6.5)]
 
 // Returns each region's first cell, its end and its verdict, from left to right.
 fn outline(max_calls: Size, model: fn([Range]) -> Answer) -> List<(Int, Int, Verdict)> {
@@ -18,7 +14,7 @@ fn outline(max_calls: Size, model: fn([Range]) -> Answer) -> List<(Int, Int, Ver
 }
 
 test "only undecided boxes are split" {
-  expect outline(100, exact_model) == [
+  expect outline(100, direct_model) == [
     (0, 2, :excluded(0)),
     (2, 3, :undecided(:overlaps)),
     (3, 4, :consistent),
@@ -29,8 +25,8 @@ test "only undecided boxes are split" {
 }
 
 test "what the calls didn't reach is left undecided" {
-  expect outline(0, exact_model) == [(0, 8, :undecided(:not_asked))]
-  expect outline(4, exact_model) == [
+  expect outline(0, direct_model) == [(0, 8, :undecided(:not_asked))]
+  expect outline(4, direct_model) == [
     (0, 2, :excluded(0)),
     (2, 4, :undecided(:not_asked)),
     (4, 6, :undecided(:not_asked)),
@@ -40,7 +36,7 @@ test "what the calls didn't reach is left undecided" {
 
 test "a failure is narrowed down to the cells that cause it" {
   regions =
-    outline(100, ranges => if ranges[0].low == 0.0 { :failed([]) } else { exact_model(ranges) })
+    outline(100, ranges => if ranges[0].low == 0.0 { :failed([]) } else { direct_model(ranges) })
   expect regions[0] == (0, 1, :undecided(:model_failed))
   expect regions[1] == (1, 2, :excluded(0))
 }

@@ -1,54 +1,11 @@
 // Examples of searches that are aimed at the ends of one unknown.
 
 import ../feasible { Paving }
-import ../src/evidence { Answer, Measurement }
 import ../src/failures { FailedCall, FailedCalls }
-import ../src/grid { Unknown }
-import ../src/range { Range }
-import ../src/summary { Limit, Tally }
-
-pub fn between(low: F64, high: F64) -> Range { Range { low, high } }
-
-fn unit_grid(name: Str, cells: Size) -> Unknown {
-  Unknown { name, lines: List.filled_by(cells + 1, at => F64(at)) }
-}
-
-pub fn speed_as_both(ranges: [Range]) -> Answer { :bounds([ranges[0], ranges[0]]) }
-
-pub fn pave(
-  max_calls: Size,
-  marks: Range = between(4.5, 10.5),
-  camera: Range = between(2.5, 13.5),
-) -> Paving {
-  evidence = [
-    Measurement { name: "marks", range: marks },
-    Measurement { name: "camera", range: camera },
-  ]
-  Paving.new([unit_grid("speed", 16)], evidence, max_calls, speed_as_both)
-}
-
-fn logged(ranges: [Range], edit log: List<Text>) -> Answer {
-  log.push("{ranges[0].low}-{ranges[0].high}")
-  speed_as_both(ranges)
-}
-
-// Returns the new paving, and the speeds that the model was asked about.
-pub fn sharpen(paving: Paving, max_calls: Size = 100) -> (Paving, Text) {
-  var log = List<Text>()
-  sharper = paving.sharpened(0, max_calls, ranges => logged(ranges, edit log))
-  (sharper, log.join(" "))
-}
-
-pub fn speeds(limits: List<Limit>?) -> Text {
-  speed = (limits else return "nothing fits")[0]
-  low = if speed.is_low_settled { "settled" } else { "open" }
-  high = if speed.is_high_settled { "settled" } else { "open" }
-  "{speed.range.low} {low} to {speed.range.high} {high}"
-}
-
-pub fn unasked_cells(paving: Paving) -> List<(Int, Int)> {
-  unasked = paving.regions().filter(region => region.verdict is :undecided(:not_asked))
-  unasked.map(region => (Int(region.box[0].start), Int(region.box[0].end))).sorted()
+import ../src/summary { Tally }
+import ./helpers {
+  between, camera_at, marks_at, measured, pave, sharpen, speed_as_both, speeds, unasked_cells,
+  unit_grid, withhold_aimed,
 }
 
 test "the ends take turns, and what lies between them is passed by" {
@@ -96,21 +53,11 @@ test "sharpening stops when nothing fits" {
 
 test "with seven unknowns, it dives for a cell that settles each end" {
   unknowns = List.filled_by(7, axis => unit_grid("unknown {axis}", 64))
-  evidence = [Measurement { name: "marks", range: between(16.5, 47.5) }]
+  evidence = [measured("marks", 16.5, 47.5)]
   sharper = Paving
     .new(unknowns, evidence, 0, _ => :failed([]))
     .sharpened(0, 1_000_000, ranges => :bounds([ranges[0]]))
   expect speeds(sharper.limits()) == "16 settled to 48 settled" and sharper.model_calls() < 1000
-}
-
-// The positions of the measurements.
-pub const marks_at = 0
-pub const camera_at = 1
-
-pub fn withhold_aimed(paving: Paving, withheld: Size) -> (Paving, Text) {
-  var log = List<Text>()
-  rest = paving.without(withheld, 100, ranges => logged(ranges, edit log), aim: 0)
-  (rest, log.join(" "))
 }
 
 test "aimed withholding asks only at the ends of what it reopens" {

@@ -1,11 +1,11 @@
-// Compares aimed searches with a plain version of the ticket's rules, which looks at every region
-// before each call. Each test runs a drawn series of searches, each on the last one's paving,
-// which may be corrected first.
+// Compares aimed searches with a plain version, which looks at every region before each call. It
+// follows "The order of a search" in NOTES.md. Each test runs a drawn series of searches, each on
+// the last one's paving, which may be corrected first.
 
 import ../feasible { Paving }
-import ../src/evidence { Answer, Measurement }
-import ../src/grid { Unknown }
+import ../src/evidence { Answer }
 import ../src/range { Range }
+import ./helpers { measured, unit_grid }
 
 type Cells = Int where 1 <= it <= 9
 type Reading = Int where -2 <= it <= 8
@@ -33,13 +33,10 @@ fn Case.predict(self, ranges: [Range]) -> Answer {
 }
 
 fn Case.pave(self, max_calls: Size) -> Paving {
-  unknowns = List.filled_by(3, axis => {
-    Unknown { name: "unknown {axis}", lines: List.filled_by(@cells[axis] + 1, at => F64(at)) }
-  })
-
+  unknowns = List.filled_by(3, axis => unit_grid("unknown {axis}", @cells[axis]))
   evidence = List.filled_by(3, at => {
     (low, spread) = @readings[at]
-    Measurement { name: "reading {at}", range: Range { low: F64(low), high: F64(low + spread) } }
+    measured("reading {at}", F64(low), F64(low + spread))
   })
 
   Paving.new(unknowns, evidence, max_calls, ranges => @predict(ranges))

@@ -5,6 +5,7 @@ import ../src/evidence { Answer, Measurement }
 import ../src/grid { Unknown }
 import ../src/range { Range }
 import ../src/summary { Limit }
+import ./helpers { measured, unit_grid }
 
 type Cells = Int where 1 <= it <= 9
 type Reading = Int where -9 <= it <= 20
@@ -19,17 +20,12 @@ data Case {
   fails_at: (Cells, Cells)?,
 }
 
-fn Case.unknowns(self) -> List<Unknown> {
-  [
-    Unknown { name: "x", lines: List.filled_by(@width + 1, at => F64(at)) },
-    Unknown { name: "y", lines: List.filled_by(@height + 1, at => F64(at)) },
-  ]
-}
+fn Case.unknowns(self) -> List<Unknown> { [unit_grid("x", @width), unit_grid("y", @height)] }
 
 fn Case.evidence(self) -> List<Measurement> {
   List.filled_by(3, at => {
     (low, spread) = @readings[at]
-    Measurement { name: "reading {at}", range: Range { low: F64(low), high: F64(low + spread) } }
+    measured("reading {at}", F64(low), F64(low + spread))
   })
 }
 

@@ -1,11 +1,11 @@
-// Examples of corrections, on the same problem as the aimed searches.
+// Examples of corrections.
 
 import ../feasible { Paving }
 import ../src/evidence { Answer, Measurement }
 import ../src/failures { FailedCalls }
 import ../src/search { Region }
 import ../src/summary { Tally }
-import ./aiming {
+import ./helpers {
   between, camera_at, marks_at, pave, sharpen, speed_as_both, speeds, unasked_cells, withhold_aimed,
 }
 

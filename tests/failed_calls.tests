@@ -7,6 +7,7 @@ import ../src/failures { BoundCount, FailedCall, FailedCalls, Fault }
 import ../src/grid { Unknown }
 import ../src/range { Range }
 import ../src/summary { Tally }
+import ./helpers { between, measured, speed_as_both, unit_grid }
 
 type Position = Int where 0 <= it <= 2
 type Allowance = Int where 0 <= it <= 60
@@ -15,14 +16,14 @@ type Allowance = Int where 0 <= it <= 60
 type Move = predict | throw | too_few(Position) | too_many | spoil(Position) | spoil_two(Position)
 
 const unknowns: List<Unknown> = [
-  Unknown { name: "x", lines: List.filled_by(7, at => F64(at)) },
+  unit_grid("x", 6),
   Unknown { name: "y", lines: [-4.0, -0.5, 0.0, 0.0, 10.0] },
 ]
 
 const readings: List<Measurement> = [
-  Measurement { name: "ann", range: Range { low: 1.5, high: 2.5 } },
-  Measurement { name: "bo", range: Range { low: -0.25, high: 20.0 } },
-  Measurement { name: "cy", range: Range { low: 0.5, high: 4.5 } },
+  measured("ann", 1.5, 2.5),
+  measured("bo", -0.25, 20.0),
+  measured("cy", 0.5, 4.5),
 ]
 
 // It makes a move for each call, and predicts well once those run out.
@@ -80,16 +81,12 @@ test "each search accounts for just the calls of its own that failed" (
 }
 
 // The rest are examples, with one unknown whose eight cells run from 0 to 8.
-fn pave_speed(model: fn([Range]) -> Answer, max_calls: Size = 100) -> Paving {
-  speed = Unknown { name: "speed", lines: List.filled_by(9, at => F64(at)) }
-  marks = Measurement { name: "marks", range: between(2.5, 3.5) }
-  camera = Measurement { name: "camera", range: between(0.5, 7.5) }
-  Paving.new([speed], [marks, camera], max_calls, model)
+fn pave_short_grid(model: fn([Range]) -> Answer, max_calls: Size = 100) -> Paving {
+  evidence = [measured("marks", 2.5, 3.5), measured("camera", 0.5, 7.5)]
+  Paving.new([unit_grid("speed", 8)], evidence, max_calls, model)
 }
 
-fn between(low: F64, high: F64) -> Range { Range { low, high } }
 fn speed_limits(paving: Paving) -> Range? { paving.limits().map(limits => limits[0].range) }
-fn speed_as_both(ranges: [Range]) -> Answer { :bounds([ranges[0], ranges[0]]) }
 fn throwing(message: Str) -> Answer { :failed(copy message.bytes) }
 
 fn thrown_at(speed: Range, message: Str) -> FailedCall {
@@ -99,7 +96,7 @@ fn thrown_at(speed: Range, message: Str) -> FailedCall {
 fn model_with_no_data(_ranges: [Range]) -> Answer { throwing("no data") }
 
 test "failed calls are counted even if the calls run out" {
-  paving = pave_speed(model_with_no_data, 3)
+  paving = pave_short_grid(model_with_no_data, 3)
   expect paving.failed_calls()
     == FailedCalls { threw: 3, first: thrown_at(between(0.0, 8.0), "no data") }
   expect paving.tally() == Tally { not_asked: 4 } and speed_limits(paving) == between(0.0, 8.0)
@@ -108,13 +105,13 @@ test "failed calls are counted even if the calls run out" {
 }
 
 test "it's calls that are counted, and not regions" {
-  paving = pave_speed(model_with_no_data)
+  paving = pave_short_grid(model_with_no_data)
   expect paving.failed_calls().threw == 15 and paving.tally().model_failed == 8
-  expect pave_speed(model_with_no_data, 0).failed_calls() == FailedCalls {}
+  expect pave_short_grid(model_with_no_data, 0).failed_calls() == FailedCalls {}
 }
 
 test "a failed call counts even if its region's parts are all decided" {
-  paving = pave_speed(ranges => {
+  paving = pave_short_grid(ranges => {
     if ranges[0].high - ranges[0].low > 2.0 { throwing("too wide") } else { speed_as_both(ranges) }
   })
 
@@ -125,7 +122,7 @@ test "a failed call counts even if its region's parts are all decided" {
 }
 
 test "the two kinds are counted apart, and the first may be of either" {
-  paving = pave_speed(ranges => {
+  paving = pave_short_grid(ranges => {
     if ranges[0] == between(0.0, 8.0) { return :bounds([ranges[0], between(8.0, 0.0)]) }
     if ranges[0] == between(0.0, 4.0) { throwing("too slow") } else { speed_as_both(ranges) }
   })
@@ -140,7 +137,7 @@ fn model_with_short_table(ranges: [Range]) -> Answer {
 }
 
 test "a failure that only withholding meets belongs to that search and its row" {
-  paving = pave_speed(model_with_short_table)
+  paving = pave_short_grid(model_with_short_table)
   expect paving.model_calls() == 7 and paving.failed_calls() == FailedCalls {}
 
   once = FailedCalls { threw: 1, first: thrown_at(between(7.0, 8.0), "off the table") }
@@ -156,7 +153,7 @@ test "a failure that only withholding meets belongs to that search and its row" 
 }
 
 test "a failed answer that withholding reuses isn't counted again" {
-  without_marks = pave_speed(model_with_short_table).without(0, 100, model_with_short_table)
+  without_marks = pave_short_grid(model_with_short_table).without(0, 100, model_with_short_table)
   rest = without_marks.without(1, 100, model_with_short_table)
   expect rest.model_calls() == 0 and rest.failed_calls() == FailedCalls {}
   expect rest.tally().model_failed == 1
