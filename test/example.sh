@@ -14,9 +14,10 @@ first_table() { sed -n '2,/^\*/p' "$scratch/report" | sed '$d'; }
 excluded_line() { sed -n '/^Excluded/p' "$scratch/report"; }
 speed_table() { sed '1,/^Speed alone:$/d' "$scratch/report"; }
 
-# These two tidy the rows that they're given.
+# These tidy the rows that they're given.
 notes() { sed 's/^[^(]*//'; }
 single_spaced() { sed 's/  */ /g; s/ $//'; }
+up_to_the_speed() { single_spaced | sed 's/\( to [^ ]*\).*/\1/'; }
 
 # Fails unless its input is just these lines.
 is_just() {
@@ -86,6 +87,28 @@ the_excluded_line_is_seen_to_miss_the_marks() {
   marks_from 18.31 '3.539 to 18.303'
 }
 
+marks_that_are_too_long_leave_only_the_row_without_them() {
+  run_edited skid.hpp 's/{28, 31}/{60, 70}/'
+  for table in first_table speed_table; do
+    $table | up_to_the_speed | is_just \
+      'all the evidence nothing on the grid fits' \
+      'without skid marks 64.75 to 74.50' \
+      'without pickup at rest nothing on the grid fits' \
+      'without toolbox at rest nothing on the grid fits' \
+      'without drag sled nothing on the grid fits'
+  done
+  excluded_line | is_just \
+    'Excluded: 30 to 80 km/h at friction 0.65 to 1 leaves 3.5 to 38.8 m of skid marks.'
+}
+
+marks_that_exclude_nothing_get_no_excluded_line() {
+  run_edited skid.hpp 's/{28, 31}/{0, 1000}/'
+  for table in first_table speed_table; do
+    $table | sed -n 1p | up_to_the_speed | is_just 'all the evidence 64.75 to 74.50'
+  done
+  [ -z "$(excluded_line)" ]
+}
+
 check two_speed_rows_warn_of_the_reaction_times_grid
 check a_speed_row_warns_of_a_friction_grid_that_cuts_it_short
 check with_few_calls_speed_rows_tell_of_open_ends_and_not_of_unasked_regions
@@ -93,3 +116,5 @@ check a_failing_model_is_reported_even_though_the_calls_run_out
 check a_row_gives_the_message_that_the_model_threw
 check a_failed_call_is_noted_on_its_own_row_alone
 check the_excluded_line_is_seen_to_miss_the_marks
+check marks_that_are_too_long_leave_only_the_row_without_them
+check marks_that_exclude_nothing_get_no_excluded_line

@@ -82,6 +82,31 @@ static void a_row_has_the_failed_calls_of_the_paving_behind_it() {
   CHECK(has_counts(rest.without("camera", model, 100).failed_calls(), 0, 0));
 }
 
+static void a_cell_where_the_model_failed_is_never_asked_about_again() {
+  const Model model = [](Ranges ranges) {
+    if (ranges[0].low <= 14.5 && 14.5 <= ranges[0].high) throw std::domain_error("no data");
+    return speed_as_both(ranges);
+  };
+  const Paving paving = pave_speed(model);
+  CHECK(paving.model_calls() == 19 && has_counts(paving.failed_calls(), 5, 0));
+  CHECK(speeds(paving.limits()) == "4 settled to 15 settled");
+
+  const Paving sharper = paving.sharpened("speed", model, 100);
+  CHECK(sharper.model_calls() == 0 && speeds(sharper.limits()) == "4 settled to 15 settled");
+  CHECK(has_counts(sharper.failed_calls(), 0, 0) && sharper.tally().model_failed == 1);
+}
+
+static void a_withheld_measurements_broken_bound_still_voids_the_answer() {
+  const Paving sharper = pave_speed(nan_for_the_camera, 0)
+                             .without("camera", nan_for_the_camera, 100)
+                             .sharpened("speed", nan_for_the_camera, 100);
+  const FailedCalls failed = sharper.failed_calls();
+  CHECK(sharper.model_calls() == 9 && has_counts(failed, 0, 9));
+  CHECK(failed.first->reason == "the model's bound for \"camera\" holds no number");
+  CHECK(speeds(sharper.limits()) == "0 settled to 16 settled");
+  CHECK(sharper.tally().bad_bounds == 2 && sharper.tally().not_asked == 6);
+}
+
 int main() {
   a_model_that_throws_leaves_its_cells_in_the_limits();
   a_model_that_returns_nothing_excludes_nothing();
@@ -89,4 +114,6 @@ int main() {
   a_call_with_broken_bounds_says_what_was_wrong_with_them();
   a_widening_shows_a_failure_that_only_its_own_search_met();
   a_row_has_the_failed_calls_of_the_paving_behind_it();
+  a_cell_where_the_model_failed_is_never_asked_about_again();
+  a_withheld_measurements_broken_bound_still_voids_the_answer();
 }

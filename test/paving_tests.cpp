@@ -1,4 +1,5 @@
 // Tests how a problem goes into a new paving, and how its limits and regions come out.
+#include <algorithm>
 #include <cmath>
 
 #include "check.hpp"
@@ -80,6 +81,66 @@ static void a_region_can_be_built_from_six_members_and_taken_apart_into_them() {
   CHECK(copied_name == "tape");
 }
 
+static void the_limits_span_two_separate_bands_and_what_is_excluded_between_them() {
+  const Model distance_from_8 = [](Ranges ranges) {
+    const double past_low = ranges[0].low - 8, short_of_high = 8 - ranges[0].high;
+    return std::vector<Range>{
+        {std::max({past_low, short_of_high, 0.0}), std::max(-past_low, -short_of_high)}};
+  };
+  const Paving paving({speed_grid}, {{"marks", {2.5, 4.5}}}, distance_from_8, 100);
+  CHECK(paving.model_calls() == 23 && speeds(paving.limits()) == "3 settled to 13 settled");
+
+  auto has_region = [&](int low, int high, Verdict verdict) {
+    const Region region = region_at(paving, low);
+    return is_range(region.ranges[0], low, high) && region.verdict == verdict;
+  };
+  CHECK(has_region(6, 8, Verdict::excluded) && has_region(8, 10, Verdict::excluded));
+  CHECK(has_region(4, 5, Verdict::consistent) && has_region(11, 12, Verdict::consistent));
+  CHECK(paving.tally().overlaps == 4 && paving.tally().excluded == 6);
+  CHECK(paving.region_count() == 12);
+}
+
+static void with_no_unknowns_one_call_judges_the_one_region() {
+  auto limits_with = [](Range bound, Verdict verdict) {
+    const Paving paving({}, {{"marks", {0, 3}}}, [&](Ranges ranges) {
+      CHECK(ranges.empty());
+      return std::vector<Range>{bound};
+    }, 100);
+    CHECK(paving.model_calls() == 1 && paving.region_count() == 1);
+    CHECK(paving.region(0).verdict == verdict);
+    return paving.limits();
+  };
+  CHECK(limits_with({1, 2}, Verdict::consistent).value().empty());
+  CHECK(limits_with({2, 4}, Verdict::overlaps).value().empty());
+  CHECK(!limits_with({4, 5}, Verdict::excluded));
+}
+
+static void with_no_measurements_the_whole_grid_is_consistent() {
+  const Model no_bounds = [](Ranges) { return std::vector<Range>(); };
+  const Paving paving({speed_grid}, {}, no_bounds, 100);
+  CHECK(paving.model_calls() == 1 && paving.region_count() == 1 && paving.tally().consistent == 1);
+  CHECK(speeds(paving.limits()) == "0 settled to 16 settled");
+  CHECK(paving.limits()->at(0).reaches_grid_low && paving.limits()->at(0).reaches_grid_high);
+  CHECK(paving.widenings(no_bounds, 100).empty());
+}
+
+static void of_several_bad_arguments_the_same_one_is_always_named() {
+  const Paving paving = pave_speed();
+  auto check = [&](const Model &model, std::string_view message) {
+    auto refusal = [](auto action) { return thrown_by<std::invalid_argument>(action); };
+    CHECK(refusal([&] { pave_x({3, 2}, model, -1); }) == message);
+    CHECK(refusal([&] { paving.sharpened("sped", model, -1); }) == message);
+    CHECK(refusal([&] { paving.without("mark", model, -1); }) == message);
+    CHECK(refusal([&] { paving.aimed_without("mark", "speed", model, -1); }) == message);
+
+    const std::string bad_aim = "no unknown is named \"sped\"";
+    CHECK(refusal([&] { paving.aimed_without("mark", "sped", model, -1); }) == bad_aim);
+    CHECK(refusal([&] { paving.aimed_widenings("sped", model, -1); }) == bad_aim);
+  };
+  check(nullptr, "the model is empty");
+  check(speed_as_both, "max_calls is negative");
+}
+
 int main() {
   bad_arguments_are_refused();
   limits_have_their_unknowns_names();
@@ -87,4 +148,8 @@ int main() {
   a_limit_can_be_built_from_four_members_and_taken_apart_into_them();
   regions_say_why_they_got_their_verdicts();
   a_region_can_be_built_from_six_members_and_taken_apart_into_them();
+  the_limits_span_two_separate_bands_and_what_is_excluded_between_them();
+  with_no_unknowns_one_call_judges_the_one_region();
+  with_no_measurements_the_whole_grid_is_consistent();
+  of_several_bad_arguments_the_same_one_is_always_named();
 }

@@ -51,9 +51,23 @@ static void each_search_gets_the_allowance_that_was_given() {
         "max_calls is negative");
 }
 
+static void withholding_a_measurement_again_changes_nothing() {
+  const Paving once = pave_speed().without("marks", speed_as_both, 100);
+  CHECK(once.model_calls() == 8 && speeds(once.limits()) == "2 settled to 14 settled");
+
+  const Paving twice = once.without("marks", speed_as_both, 100);
+  CHECK(twice.model_calls() == 0 && once.region_count() == 12 && twice.region_count() == 12);
+  for (std::size_t index = 0; index < 12; index++) {
+    const Region before = once.region(index), after = twice.region(index);
+    CHECK(is_range(after.ranges[0], before.ranges[0].low, before.ranges[0].high));
+    CHECK(after.verdict == before.verdict && after.excluded_by == before.excluded_by);
+  }
+}
+
 int main() {
   a_measurement_is_withheld_by_name();
   widenings_name_what_was_withheld();
   a_measurement_that_is_already_withheld_gets_a_row_with_no_change();
   each_search_gets_the_allowance_that_was_given();
+  withholding_a_measurement_again_changes_nothing();
 }
