@@ -49,11 +49,11 @@ class Paving {
       lent_evidence.push_back({.name = detail::lend(measurement.name), .range = measurement.range});
     }
 
-    detail::Asker asker(model);
+    detail::Asker asker(model, max_calls);
     adopt(heap_->call<feasible_PavingOrBadProblem>(
         feasible_try_Paving_new, feasible_UnknownSlice{lent_unknowns.data(), lent_unknowns.size()},
-        feasible_MeasurementSlice{lent_evidence.data(), lent_evidence.size()},
-        detail::checked_calls(max_calls), detail::Asker::ask, &asker));
+        feasible_MeasurementSlice{lent_evidence.data(), lent_evidence.size()}, max_calls,
+        detail::Asker::ask, &asker));
   }
 
   // Declaring these rules out moves, which would leave a handle whose memory it doesn't own.
@@ -119,15 +119,7 @@ class Paving {
   // unknown. With calls left over, both ends are settled or nothing fits, though regions that lie
   // between them may stay not asked. Pass the model that made this paving, here and below, since
   // its earlier answers are used again.
-  Paving sharpened(std::string_view unknown, const Model &model, std::int64_t max_calls) const {
-    const Paving first = *this;  // The model might assign to this paving, or destroy it.
-    detail::Asker asker(model);
-    Paving sharper;
-    sharper.handle_ = sharper.heap_->call<feasible_Paving>(
-        feasible_try_Paving_sharpened, &first.handle_, axis_of(unknown),
-        detail::checked_calls(max_calls), detail::Asker::ask, &asker);
-    return sharper;
-  }
+  Paving sharpened(std::string_view unknown, const Model &model, std::int64_t max_calls) const;
 
   // Withholds each measurement in turn, with at most max_calls more calls for each. One that's
   // already withheld gets a row too, which shows no change however much it matters.
@@ -166,6 +158,7 @@ class Paving {
   }
 
  private:
+  struct Search;
   using Aim = feasible_IntOrNone;
   static constexpr Aim no_aim{};
 
@@ -180,32 +173,8 @@ class Paving {
     handle_ = made.ok;
   }
 
-  std::vector<Widening> withhold_each(Aim aim, const Model &model, std::int64_t max_calls) const {
-    const Paving first = *this;  // as in sharpened
-    detail::Heap heap;
-    detail::Asker asker(model);
-    auto found = heap.call<feasible_WideningList>(feasible_try_Paving_widenings, &first.handle_,
-                                                  detail::checked_calls(max_calls),
-                                                  detail::Asker::ask, &asker, aim);
-    std::vector<Widening> widenings;
-    for (std::size_t at = 0; at < found.size; at++) {
-      const feasible_Widening &widening = found.data[at];
-      widenings.push_back({first.name_at(at), first.named(widening.limits), widening.tally,
-                           detail::to_failed_calls(widening.failed_calls)});
-    }
-    return widenings;
-  }
-
-  Paving withhold(std::string_view name, Aim aim, const Model &model,
-                  std::int64_t max_calls) const {
-    const Paving first = *this;  // as in sharpened
-    detail::Asker asker(model);
-    Paving rest;
-    rest.handle_ = rest.heap_->call<feasible_Paving>(
-        feasible_try_Paving_without, &first.handle_, position_of(name),
-        detail::checked_calls(max_calls), detail::Asker::ask, &asker, aim);
-    return rest;
-  }
+  std::vector<Widening> withhold_each(Aim aim, const Model &model, std::int64_t max_calls) const;
+  Paving withhold(std::string_view name, Aim aim, const Model &model, std::int64_t max_calls) const;
 
   std::int64_t axis_of(std::string_view name) const {
     feasible_UnknownSlice unknowns = feasible_Paving_unknowns(&handle_);
@@ -244,6 +213,52 @@ class Paving {
   std::shared_ptr<detail::Heap> heap_ = std::make_shared<detail::Heap>();
   feasible_Paving handle_{};
 };
+
+// The set-up of any search that starts from an earlier paving.
+struct Paving::Search {
+  Search(const Paving &start, const Model &model, std::int64_t max_calls)
+      : first(start), asker(model, max_calls) {}
+
+  const Paving first;  // It's a copy, since the model might assign to the original, or destroy it.
+  detail::Asker asker;
+};
+
+inline Paving Paving::sharpened(std::string_view unknown, const Model &model,
+                                std::int64_t max_calls) const {
+  Search search(*this, model, max_calls);
+  Paving sharper;
+  sharper.handle_ = sharper.heap_->call<feasible_Paving>(
+      feasible_try_Paving_sharpened, &search.first.handle_, axis_of(unknown), max_calls,
+      detail::Asker::ask, &search.asker);
+  return sharper;
+}
+
+inline Paving Paving::withhold(std::string_view name, Aim aim, const Model &model,
+                               std::int64_t max_calls) const {
+  Search search(*this, model, max_calls);
+  Paving rest;
+  rest.handle_ = rest.heap_->call<feasible_Paving>(
+      feasible_try_Paving_without, &search.first.handle_, position_of(name), max_calls,
+      detail::Asker::ask, &search.asker, aim);
+  return rest;
+}
+
+inline std::vector<Widening> Paving::withhold_each(Aim aim, const Model &model,
+                                                   std::int64_t max_calls) const {
+  Search search(*this, model, max_calls);
+  detail::Heap heap;
+  auto found = heap.call<feasible_WideningList>(
+      feasible_try_Paving_widenings, &search.first.handle_, max_calls, detail::Asker::ask,
+      &search.asker, aim);
+
+  std::vector<Widening> widenings;
+  for (std::size_t at = 0; at < found.size; at++) {
+    const feasible_Widening &widening = found.data[at];
+    widenings.push_back({search.first.name_at(at), search.first.named(widening.limits),
+                         widening.tally, detail::to_failed_calls(widening.failed_calls)});
+  }
+  return widenings;
+}
 
 }  // namespace feasible
 

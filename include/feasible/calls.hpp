@@ -27,6 +27,8 @@ class Heap {
   // Calls one of the feasible_try_ functions, and returns its result.
   template <class Result, class Function, class... Arguments>
   Result call(Function function, Arguments... arguments) {
+    // Any call may disturb the mode and the flags, whether or not it's a search. This puts back
+    // just what the caller had, so it wipes out a model's flags too. Those are an Asker's to raise.
     const CallersFloats callers;
     Result result;
     feasible_TryStatus status = function(&heap_, arguments..., &result);
@@ -40,10 +42,17 @@ class Heap {
 };
 
 // Lets the library call a Model. It holds the latest answer until the library has copied it.
+//
+// A search has two CallersFloats. The one in Heap::call undoes the library's own work, as it does
+// for every call. The one here gives the model its caller's mode, and collects the flags that the
+// model raises. So make the Asker before Heap::call, while the mode is still the caller's, and let
+// it end afterward. If it ended first, Heap::call would clear the model's flags again.
 class Asker {
  public:
-  explicit Asker(const Model &model) : model_(model) {
+  // Refuses a model or an allowance that no search can use. It's the library that counts the calls.
+  Asker(const Model &model, std::int64_t max_calls) : model_(model) {
     if (!model) throw std::invalid_argument("the model is empty");
+    if (max_calls < 0) throw std::invalid_argument("max_calls is negative");
   }
 
   static feasible_Answer ask(void *context, feasible_RangeSlice ranges) noexcept {
@@ -122,11 +131,6 @@ inline FailedCalls to_failed_calls(const feasible_FailedCalls &found) {
                    {call.ranges.data, call.ranges.data + call.ranges.size},
                    {reason.data, reason.data + reason.size}};
   return {found.threw, found.bad_bounds, std::move(first)};
-}
-
-inline std::int64_t checked_calls(std::int64_t max_calls) {
-  if (max_calls < 0) throw std::invalid_argument("max_calls is negative");
-  return max_calls;
 }
 
 }  // namespace feasible::detail
