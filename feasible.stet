@@ -10,7 +10,7 @@ import ./src/aiming {
 import ./src/ends { is_settled }
 import ./src/evidence { Answer, Measurement, has_new_range }
 import ./src/failures { Calls, FailedCalls }
-import ./src/grid { Unknown, are_ranges_of, halves, is_grid_cell, is_ruled, whole_box }
+import ./src/grid { Unknown, are_ranges_of, halves, is_grid_cell, has_ordered_lines, whole_box }
 import ./src/problem { BadProblem, check_measurement, check_problem, is_good_problem }
 import ./src/range { Range }
 import ./src/search {
@@ -21,7 +21,7 @@ import ./src/summary {
   Limit, Tally, are_limits_of, encloses, is_tally_of, keeps_settled_ends, limits_of, tally_of,
 }
 import ./src/withholding {
-  is_ruled_out, is_withheld_from, keeps_answer, keeps_box, reopen, stays, withhold,
+  is_ruled_out, is_withheld_from, keeps_answer, keeps_box, reopen, is_kept_whole, withhold,
 }
 
 // A grid that has been divided into consistent, excluded and undecided regions.
@@ -32,7 +32,7 @@ pub type Paving {
   model_calls: Calls,
   failed_calls: FailedCalls,
 }
-  claim every unknown in @unknowns { is_ruled(unknown) }
+  claim every unknown in @unknowns { has_ordered_lines(unknown) }
   // Each cell of the grid is in exactly one region, and no region has any other cell.
   claim every cell: List<Int> {
     regions_at(cell, @regions) == if is_grid_cell(cell, @unknowns) { 1 } else { 0 }
@@ -222,7 +222,7 @@ export fn Paving.without(
 
   evidence = withhold(@evidence, withheld)
   prove every before in @regions {
-    if is_kept(before) { stays(before, evidence) }
+    if is_kept(before) { is_kept_whole(before, evidence) }
   }
 
   (unchanged, boxes) = reopen(@regions, evidence)
@@ -271,7 +271,7 @@ export fn Paving.corrected(self, position: Size, range: Range) -> Paving fails B
   // No work is lost: a region keeps its answer, or its lack of one, unless a search would split it.
   claim if succeeds {
     every before in @regions {
-      if stays(before, result.evidence) or is_ruled_out(before, result.evidence) {
+      if is_kept_whole(before, result.evidence) or is_ruled_out(before, result.evidence) {
         keeps_answer(result.regions, before)
       } else {
         halves(before.box) is some((lower, upper))

@@ -3,7 +3,7 @@
 import ./ends { End, holds_end, is_askable, is_settled }
 import ./evidence { Answer, Measurement, judge }
 import ./failures { Calls, FailedCalls }
-import ./grid { Span, Unknown, are_ranges_of, is_inside, is_on_grid, is_ruled, ranges_of }
+import ./grid { Span, Unknown, are_ranges_of, is_inside, is_on_grid, has_ordered_lines, ranges_of }
 import ./queue { Aim, EndQueue }
 import ./range { Range }
 import ./search {
@@ -184,7 +184,7 @@ pub proof fn settled_ends_stay(
   earlier_limits: List<Limit>?,
 ) {
   require adds_nothing(regions, earlier), leaves_alone(regions, earlier, 0)
-  require every unknown in unknowns { is_ruled(unknown) }
+  require every unknown in unknowns { has_ordered_lines(unknown) }
   require every region in regions { is_on_grid(region.box, unknowns) }
   require every region in earlier { is_on_grid(region.box, unknowns) }
   require if limits is some(found) {

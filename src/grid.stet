@@ -13,14 +13,14 @@ pub data Span { start: Size, end: Size } where start < end
 // Whether the lines make at least one cell, and are finite and in order. Two lines may be equal,
 // which is how a caller fixes an unknown at one value.
 pub fn Unknown.is_valid(self) -> Bool {
-  claim result == is_ruled(self)
+  claim result == has_ordered_lines(self)
 
   @lines.size >= 2
     and @lines.all(line => line.is_finite())
     and every at in 1..@lines.size { @lines[at - 1] <= @lines[at] }
 }
 
-pub spec fn is_ruled(unknown: Unknown) -> Bool {
+pub spec fn has_ordered_lines(unknown: Unknown) -> Bool {
   lines = unknown.lines
   lines.size >= 2 and (every line in lines { line.is_finite() }) and every i in 0..lines.size {
     every j in i..lines.size { lines[i] <= lines[j] }

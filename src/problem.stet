@@ -1,7 +1,7 @@
 // Checks the unknowns and the evidence that a caller gives, before the model is asked anything.
 
 import ./evidence { Measurement }
-import ./grid { Unknown, is_ruled }
+import ./grid { Unknown, has_ordered_lines }
 
 // Each case that has a Text has the name at fault.
 pub type BadProblem = blank_name | repeated_name(Text) | bad_grid(Text) | bad_measurement(Text)
@@ -29,7 +29,7 @@ pub spec fn are_good_names(names: [Text]) -> Bool {
 pub spec fn is_good_problem(unknowns: [Unknown], evidence: [Measurement]) -> Bool {
   are_good_names(unknowns.map(unknown => unknown.name))
     and are_good_names(evidence.map(measurement => measurement.name))
-    and (every unknown in unknowns { is_ruled(unknown) })
+    and (every unknown in unknowns { has_ordered_lines(unknown) })
     and every measurement in evidence { measurement.range.is_valid() }
 }
 

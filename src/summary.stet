@@ -1,7 +1,7 @@
 // Sums up a list of regions as outer limits and counts.
 
 import ./ends { is_settled }
-import ./grid { Unknown, is_on_grid, is_ruled }
+import ./grid { Unknown, is_on_grid, has_ordered_lines }
 import ./range { Range }
 import ./search { Region, is_kept }
 
@@ -102,7 +102,7 @@ pub spec fn keeps_settled_ends(later: List<Limit>?, earlier: List<Limit>?) -> Bo
 
 // Returns a Limit for each unknown, or none if every region is excluded.
 pub fn limits_of(regions: [Region], unknowns: [Unknown]) -> List<Limit>? {
-  proved require every unknown in unknowns { is_ruled(unknown) }
+  proved require every unknown in unknowns { has_ordered_lines(unknown) }
   proved require every region in regions { is_on_grid(region.box, unknowns) }
   claim (result is not none) == any region in regions { is_kept(region) }
   claim if result is some(limits) { are_limits_of(limits, regions, unknowns) }
@@ -112,7 +112,7 @@ pub fn limits_of(regions: [Region], unknowns: [Unknown]) -> List<Limit>? {
 }
 
 fn limit_of(regions: [Region], axis: Size, unknown: Unknown) -> Limit {
-  proved require is_ruled(unknown), any region in regions { is_kept(region) }
+  proved require has_ordered_lines(unknown), any region in regions { is_kept(region) }
   proved require every region in regions {
     axis < region.box.size and region.box[axis].end < unknown.lines.size
   }

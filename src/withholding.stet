@@ -20,8 +20,8 @@ pub fn withhold(evidence: [Measurement], withheld: Size) -> List<Measurement> {
   rest
 }
 
-// Whether the evidence gives no reason to exclude the region, or to split it.
-pub spec fn stays(region: Region, evidence: [Measurement]) -> Bool {
+// Whether the evidence gives no reason to exclude the region, and none to split it.
+pub spec fn is_kept_whole(region: Region, evidence: [Measurement]) -> Bool {
   (every at in 0..evidence.size { not rules_out(region.answer, evidence, at) })
     and (region.answer is none or is_one_cell(region.box) or confirms(region.answer, evidence))
 }
@@ -52,15 +52,17 @@ pub fn reopen(regions: [Region], evidence: [Measurement]) -> (List<Region>, List
   }
 
   claim every before in regions {
-    if stays(before, evidence) { keeps_box(result.0, before.box) }
+    if is_kept_whole(before, evidence) { keeps_box(result.0, before.box) }
   }
 
   claim every before in regions {
-    if stays(before, evidence) or is_ruled_out(before, evidence) { keeps_answer(result.0, before) }
+    if is_kept_whole(before, evidence) or is_ruled_out(before, evidence) {
+      keeps_answer(result.0, before)
+    }
   }
 
   claim every before in regions {
-    if not stays(before, evidence) and not is_ruled_out(before, evidence) {
+    if not is_kept_whole(before, evidence) and not is_ruled_out(before, evidence) {
       halves(before.box) is some((lower, upper)) and result.1.has(lower) and result.1.has(upper)
     }
   }
