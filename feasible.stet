@@ -3,25 +3,22 @@
 
 must not panic
 
-import ./src/aiming {
-  adds_nothing, finished_ends_are_settled, has_real_answers, has_unasked, settled_ends_stay,
-  sharpen, unasked,
-}
-import ./src/ends { is_settled }
-import ./src/evidence { Answer, Measurement, has_new_range }
+import ./src/aiming { finished_ends_are_settled, has_real_answers, settled_ends_stay, sharpen }
+import ./src/evidence { Answer, Measurement, has_new_range, is_withheld_from, withhold }
 import ./src/failures { Calls, FailedCalls }
-import ./src/grid { Unknown, are_ranges_of, halves, is_grid_cell, has_ordered_lines, whole_box }
+import ./src/grid { Unknown, are_ranges_of, halves, has_ordered_lines, is_grid_cell, whole_box }
 import ./src/problem { BadProblem, check_measurement, check_problem, is_good_problem }
 import ./src/range { Range }
+import ./src/regions {
+  Region, has_unasked, is_judged, is_kept, is_ruled_out, keeps_answer, keeps_box, regions_at,
+  unasked,
+}
+import ./src/reopening { is_kept_whole, reopen }
 import ./src/search {
-  Findings, Region, are_all_counted, ask, explore, has_model_always_worked, is_first_earliest,
-  is_kept, is_judged, regions_at,
+  Findings, are_all_counted, ask, explore, has_model_always_worked, is_first_earliest,
 }
 import ./src/summary {
   Limit, Tally, are_limits_of, encloses, is_tally_of, keeps_settled_ends, limits_of, tally_of,
-}
-import ./src/withholding {
-  is_ruled_out, is_withheld_from, keeps_answer, keeps_box, reopen, is_kept_whole, withhold,
 }
 
 // A grid that has been divided into consistent, excluded and undecided regions.

@@ -1,14 +1,14 @@
 // What an expert relies on, stated in real values and not in cells or verdicts.
 
 import ./feasible { Paving, Widening }
-import ./src/evidence { Answer, Measurement, is_justified, is_usable }
+import ./src/evidence { Answer, Measurement, is_justified, is_usable, is_withheld_from }
 import ./src/failures { Calls }
 import ./src/grid { Span, Unknown, are_ranges_of, holds, is_grid_cell }
 import ./src/problem { is_good_problem }
 import ./src/range { Range }
-import ./src/search { Region, ask, is_kept }
+import ./src/regions { Region, is_kept, is_ruled_out }
+import ./src/search { ask }
 import ./src/summary { Limit }
-import ./src/withholding { is_ruled_out, is_withheld_from }
 
 spec fn is_in_starting_ranges(point: [F64], unknowns: [Unknown]) -> Bool {
   point.size == unknowns.size and every axis in 0..point.size {

@@ -3,22 +3,12 @@
 import ./ends { End, holds_end, is_askable, is_settled }
 import ./evidence { Answer, Measurement, judge }
 import ./failures { Calls, FailedCalls }
-import ./grid { Span, Unknown, are_ranges_of, is_inside, is_on_grid, has_ordered_lines, ranges_of }
+import ./grid { Unknown, are_ranges_of, has_ordered_lines, is_inside, is_on_grid, ranges_of }
 import ./queue { Aim, EndQueue }
 import ./range { Range }
-import ./search {
-  Findings, Region, are_all_counted, ask, has_model_always_worked, is_first_earliest, is_judged,
-  is_kept, next_boxes, regions_at,
-}
+import ./regions { Region, is_judged, is_kept, next_boxes, regions_at, unasked }
+import ./search { Findings, are_all_counted, ask, has_model_always_worked, is_first_earliest }
 import ./summary { Limit, are_limits_of, keeps_settled_ends }
-
-pub fn unasked(take box: List<Span>) -> Region {
-  Region { box, answer: none, verdict: :undecided(:not_asked) }
-}
-
-pub spec fn has_unasked(regions: [Region], box: [Span]) -> Bool {
-  any region in regions { region.box == box and region.answer is none }
-}
 
 // Whether each region that counts toward the limits lies inside an earlier one that did.
 pub spec fn adds_nothing(regions: [Region], earlier: [Region]) -> Bool {

@@ -2,7 +2,7 @@
 // grid lines make no difference.
 
 import ./grid { Span }
-import ./search { Region, is_kept }
+import ./regions { Region, is_kept }
 
 pub type End = low | high
 

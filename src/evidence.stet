@@ -1,6 +1,6 @@
-// Compares what the model predicts for a region with what was measured.
+// What was measured, and how it compares with what the model predicts for a region.
 
-import ./range { Range }
+import ./range { Range, any_value }
 
 // One piece of evidence. The true value is known to lie in the range.
 pub data Measurement { name: Text, range: Range }
@@ -16,6 +16,20 @@ pub spec fn has_new_range(
     after[at].name == before[at].name
       and identical(after[at].range, if at == position { range } else { before[at].range })
   }
+}
+
+pub spec fn is_withheld_from(after: [Measurement], before: [Measurement], withheld: Int) -> Bool {
+  has_new_range(after, before, withheld, any_value)
+}
+
+// The withheld measurement stays in the list, so that the model's bounds still line up with it.
+pub fn withhold(evidence: [Measurement], withheld: Size) -> List<Measurement> {
+  proved require withheld < evidence.size
+  claim is_withheld_from(result, evidence, withheld)
+
+  var rest = copy evidence
+  rest[withheld].range = any_value
+  rest
 }
 
 // What the model says of a region.

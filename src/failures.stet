@@ -1,6 +1,7 @@
 // Keeps account of the model's calls that fail. The regions can't, since one that's split is gone.
 
 import ./evidence { Answer, Measurement, is_usable }
+import ./grid { holds }
 import ./range { Range }
 
 pub type Calls = Int where it >= 0

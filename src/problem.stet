@@ -1,7 +1,7 @@
 // Checks the unknowns and the evidence that a caller gives, before the model is asked anything.
 
 import ./evidence { Measurement }
-import ./grid { Unknown, has_ordered_lines }
+import ./grid { Unknown, has_ordered_lines, holds }
 
 // Each case that has a Text has the name at fault.
 pub type BadProblem = blank_name | repeated_name(Text) | bad_grid(Text) | bad_measurement(Text)

@@ -1,7 +1,7 @@
 // Finds the region to ask about next at one end of an unknown, without looking through them all.
 
 import ./ends { End, is_askable }
-import ./search { Region }
+import ./regions { Region }
 
 // One end of the unknown at that position. The regions before first_askable mayn't be asked about.
 pub data Aim { axis: Size, end: End, first_askable: Size }

@@ -1,31 +1,12 @@
 // Splits boxes and asks the model about them, until each is decided or is a single cell.
 
-import ./evidence { Answer, Measurement, Verdict, is_justified, is_usable, judge }
+import ./evidence { Answer, Measurement, is_usable, judge }
 import ./failures { Calls, FailedCalls, is_broken, is_fault_of, is_thrown }
-import ./grid { Span, Unknown, are_ranges_of, halves, holds, is_on_grid, is_one_cell, ranges_of }
+import ./grid { Span, Unknown, are_ranges_of, is_on_grid, ranges_of }
 import ./range { Range }
-
-// A box of the grid, with the model's answer for that very box, if it was asked.
-pub data Region { box: List<Span>, answer: Answer?, verdict: Verdict }
+import ./regions { Region, boxes_at, is_judged, next_boxes, regions_at }
 
 pub data Findings { regions: List<Region>, model_calls: Calls, failed_calls: FailedCalls }
-
-pub spec fn regions_at(cell: [Int], regions: [Region]) -> Int {
-  regions.count(region => holds(region.box, cell))
-}
-
-pub spec fn boxes_at(cell: [Int], boxes: [List<Span>]) -> Int {
-  boxes.count(box => holds(box, cell))
-}
-
-pub spec fn is_kept(region: Region) -> Bool { region.verdict is not :excluded(_) }
-
-// Whether the region's verdict is justified, and splitting has nothing more to offer it.
-pub spec fn is_judged(region: Region, unknowns: [Unknown], evidence: [Measurement]) -> Bool {
-  is_on_grid(region.box, unknowns)
-    and is_justified(region.verdict, region.answer, evidence)
-    and if region.verdict is :undecided(_) and region.answer is not none { is_one_cell(region.box) }
-}
 
 // Every call of the model goes through here, so that claims can name those calls.
 pub fn ask(ranges: [Range], model: fn([Range]) -> Answer) -> Answer { model(ranges) }
@@ -52,16 +33,6 @@ pub spec fn is_first_earliest(failed: FailedCalls, evidence: [Measurement]) -> B
 // Whether each call so far gave bounds that can be used.
 pub spec fn has_model_always_worked(evidence: [Measurement]) -> Bool {
   every ask(_, _) returned answer { answer is :bounds(bounds) and is_usable(bounds, evidence) }
-}
-
-// Returns the two boxes to ask about in the region's place, or none if it stays as it is.
-pub fn next_boxes(region: Region) -> (List<Span>, List<Span>)? {
-  // A model that fails on wide ranges often succeeds on narrow ones, so a failure is split too.
-  if region.verdict is :undecided(_) and region.answer is not none {
-    halves(region.box)
-  } else {
-    none
-  }
 }
 
 // Divides the boxes into judged regions. It goes breadth first, so if the calls run out, every

@@ -1,4 +1,5 @@
 import ../tests/helpers { direct_model, measured, unit_grid }
+import ./evidence { Verdict }
 import ./grid { whole_box }
 
 // One unknown, x, whose eight cells run from 0 to 8. It was measured at 2.5 to 6.5.

@@ -1,9 +1,9 @@
 // Sums up a list of regions as outer limits and counts.
 
 import ./ends { is_settled }
-import ./grid { Unknown, is_on_grid, has_ordered_lines }
+import ./grid { Unknown, has_ordered_lines, is_on_grid }
 import ./range { Range }
-import ./search { Region, is_kept }
+import ./regions { Region, is_kept }
 
 // The outer limits of one unknown. Where they reach an end of its grid, it's the grid that set that
 // limit, and values beyond it may fit the evidence too. An end that's settled is final, and one

@@ -3,7 +3,7 @@
 import ../feasible { Paving }
 import ../src/evidence { Answer, Measurement }
 import ../src/failures { FailedCalls }
-import ../src/search { Region }
+import ../src/regions { Region }
 import ../src/summary { Tally }
 import ./helpers {
   between, camera_at, marks_at, pave, sharpen, speed_as_both, speeds, unasked_cells, withhold_aimed,

@@ -1,43 +1,14 @@
-// Takes one measurement out of the evidence, and finds the regions that this, or any other change
-// to the evidence, opens up again.
+// Finds the regions that a change to the evidence opens up again, whether a measurement was
+// withheld or corrected.
 
-import ./evidence { Measurement, confirms, has_new_range, judge, rules_out }
+import ./evidence { Measurement, confirms, judge, rules_out }
 import ./grid { Span, halves, is_one_cell }
-import ./range { any_value }
-import ./search { Region, boxes_at, is_kept, next_boxes, regions_at }
-
-pub spec fn is_withheld_from(after: [Measurement], before: [Measurement], withheld: Int) -> Bool {
-  has_new_range(after, before, withheld, any_value)
-}
-
-// The withheld measurement stays in the list, so that the model's bounds still line up with it.
-pub fn withhold(evidence: [Measurement], withheld: Size) -> List<Measurement> {
-  proved require withheld < evidence.size
-  claim is_withheld_from(result, evidence, withheld)
-
-  var rest = copy evidence
-  rest[withheld].range = any_value
-  rest
-}
+import ./regions { Region, boxes_at, is_ruled_out, keeps_answer, keeps_box, next_boxes, regions_at }
 
 // Whether the evidence gives no reason to exclude the region, and none to split it.
 pub spec fn is_kept_whole(region: Region, evidence: [Measurement]) -> Bool {
   (every at in 0..evidence.size { not rules_out(region.answer, evidence, at) })
     and (region.answer is none or is_one_cell(region.box) or confirms(region.answer, evidence))
-}
-
-pub spec fn keeps_box(regions: [Region], box: [Span]) -> Bool {
-  any region in regions { is_kept(region) and region.box == box }
-}
-
-pub spec fn is_ruled_out(region: Region, evidence: [Measurement]) -> Bool {
-  any at in 0..evidence.size { rules_out(region.answer, evidence, at) }
-}
-
-pub spec fn keeps_answer(regions: [Region], before: Region) -> Bool {
-  any region in regions {
-    region.box == before.box and identical(region.answer, before.answer)
-  }
 }
 
 fn judged_again(region: Region, evidence: [Measurement]) -> Region {
