@@ -4,7 +4,9 @@
 must not panic
 
 import ./src/aiming { finished_ends_are_settled, has_real_answers, settled_ends_stay, sharpen }
-import ./src/evidence { Answer, Measurement, has_new_range, is_withheld_from, withhold }
+import ./src/evidence {
+  Answer, Measurement, has_new_range, is_withheld_from, with_new_range, withhold,
+}
 import ./src/failures { Calls, FailedCalls }
 import ./src/grid { Unknown, are_ranges_of, halves, has_ordered_lines, is_grid_cell, whole_box }
 import ./src/problem { BadProblem, check_measurement, check_problem, is_good_problem }
@@ -278,8 +280,7 @@ export fn Paving.corrected(self, position: Size, range: Range) -> Paving fails B
     }
   }
 
-  var evidence = copy @evidence
-  evidence[position].range = range
+  evidence = with_new_range(@evidence, position, range)
   check_measurement(evidence[position])
 
   // The excluded regions are judged again too, since the new range may no longer miss their bounds.

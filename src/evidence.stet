@@ -18,6 +18,15 @@ pub spec fn has_new_range(
   }
 }
 
+pub fn with_new_range(evidence: [Measurement], position: Size, range: Range) -> List<Measurement> {
+  proved require position < evidence.size
+  claim has_new_range(result, evidence, position, range)
+
+  var revised = copy evidence
+  revised[position].range = range
+  revised
+}
+
 pub spec fn is_withheld_from(after: [Measurement], before: [Measurement], withheld: Int) -> Bool {
   has_new_range(after, before, withheld, any_value)
 }
@@ -27,9 +36,7 @@ pub fn withhold(evidence: [Measurement], withheld: Size) -> List<Measurement> {
   proved require withheld < evidence.size
   claim is_withheld_from(result, evidence, withheld)
 
-  var rest = copy evidence
-  rest[withheld].range = any_value
-  rest
+  with_new_range(evidence, withheld, any_value)
 }
 
 // What the model says of a region.
