@@ -24,19 +24,13 @@ import ./src/summary {
 }
 
 // A grid that has been divided into consistent, excluded and undecided regions.
-pub type Paving {
-  unknowns: List<Unknown>,
-  evidence: List<Measurement>,
-  regions: List<Region>,
-  model_calls: Calls,
-  failed_calls: FailedCalls,
-}
+pub type Paving { unknowns: List<Unknown>, evidence: List<Measurement>, findings: Findings }
   claim every unknown in @unknowns { has_ordered_lines(unknown) }
   // Each cell of the grid is in exactly one region, and no region has any other cell.
   claim every cell: List<Int> {
-    regions_at(cell, @regions) == if is_grid_cell(cell, @unknowns) { 1 } else { 0 }
+    regions_at(cell, @findings.regions) == if is_grid_cell(cell, @unknowns) { 1 } else { 0 }
   }
-  claim every region in @regions { is_judged(region, @unknowns, @evidence) }
+  claim every region in @findings.regions { is_judged(region, @unknowns, @evidence) }
 
 // Divides the grid of the unknowns, calling the model at most max_calls times. The model is given
 // a range for each unknown, in order.
@@ -66,7 +60,7 @@ export fn Paving.new(
   // A region's answer is one that the model gave for that region's own ranges, and it only lacks
   // one if the calls ran out.
   claim if succeeds {
-    every region in result.regions {
+    every region in result.regions() {
       if region.answer is some(answer) {
         any ask(ranges, _) returned given {
           are_ranges_of(ranges, region.box, unknowns) and identical(answer, given)
@@ -79,37 +73,31 @@ export fn Paving.new(
 
   check_problem(unknowns, evidence)
   findings = explore([whole_box(unknowns)], unknowns, evidence, max_calls, model)
-  Paving {
-    unknowns,
-    evidence,
-    regions: take findings.regions,
-    model_calls: findings.model_calls,
-    failed_calls: take findings.failed_calls,
-  }
+  Paving { unknowns, evidence, findings }
 }
 
 export fn Paving.unknowns(self) -> [Unknown] { @unknowns }
 export fn Paving.evidence(self) -> [Measurement] { @evidence }
-export fn Paving.regions(self) -> [Region] { @regions }
+export fn Paving.regions(self) -> [Region] { @findings.regions }
 
 // How often the model was called to make this paving.
-export fn Paving.model_calls(self) -> Calls { @model_calls }
+export fn Paving.model_calls(self) -> Calls { @findings.model_calls }
 
 // Which of those calls failed, including any whose region was then split.
-export fn Paving.failed_calls(self) -> FailedCalls { @failed_calls }
+export fn Paving.failed_calls(self) -> FailedCalls { @findings.failed_calls }
 
 export fn Paving.tally(self) -> Tally {
-  claim is_tally_of(result, @regions)
+  claim is_tally_of(result, @regions())
 
-  tally_of(@regions)
+  tally_of(@regions())
 }
 
 // Returns the outer limits of each unknown, in order, or none if every region is excluded.
 export fn Paving.limits(self) -> List<Limit>? {
-  claim (result is not none) == any region in @regions { is_kept(region) }
-  claim if result is some(limits) { are_limits_of(limits, @regions, @unknowns) }
+  claim (result is not none) == any region in @regions() { is_kept(region) }
+  claim if result is some(limits) { are_limits_of(limits, @regions(), @unknowns) }
 
-  limits_of(@regions, @unknowns)
+  limits_of(@regions(), @unknowns)
 }
 
 // Returns the paving that results when at most max_calls more calls of the model are spent on the
@@ -131,11 +119,11 @@ export fn Paving.sharpened(
 
   // No unknown's limits widen, no answer is dropped, and none is made up.
   claim encloses(@limits(), result.limits())
-  claim every before in @regions {
-    if before.answer is not none { keeps_answer(result.regions, before) }
+  claim every before in @regions() {
+    if before.answer is not none { keeps_answer(result.regions(), before) }
   }
 
-  claim has_real_answers(result.regions, @regions, @unknowns)
+  claim has_real_answers(result.regions(), @regions(), @unknowns)
 
   // A settled end of any unknown is final.
   claim keeps_settled_ends(result.limits(), @limits())
@@ -145,22 +133,16 @@ export fn Paving.sharpened(
     limits[axis].is_low_settled and limits[axis].is_high_settled
   }
 
-  findings = sharpen(@regions, 0, axis, @unknowns, @evidence, max_calls, model)
+  findings = sharpen(@regions(), 0, axis, @unknowns, @evidence, max_calls, model)
   proof finished_ends_are_settled(findings.regions, axis)
   proof settled_ends_stay(
     findings.regions,
-    @regions,
+    @regions(),
     @unknowns,
     limits_of(findings.regions, @unknowns),
     @limits(),
   )
-  Paving {
-    unknowns: @unknowns,
-    evidence: @evidence,
-    regions: take findings.regions,
-    model_calls: findings.model_calls,
-    failed_calls: take findings.failed_calls,
-  }
+  Paving { unknowns: @unknowns, evidence: @evidence, findings }
 }
 
 // Returns the paving that results when the measurement at that position is withheld. That
@@ -182,7 +164,7 @@ export fn Paving.without(
   claim identical(result.unknowns, @unknowns)
   claim is_withheld_from(result.evidence, @evidence, withheld)
   claim ask.calls.size == result.model_calls() and result.model_calls() <= max_calls
-  claim every region in result.regions { region.verdict != :excluded(withheld) }
+  claim every region in result.regions() { region.verdict != :excluded(withheld) }
 
   // The failed calls are as in Paving.new, and are only those of this search.
   claim are_all_counted(result.failed_calls(), @evidence)
@@ -190,24 +172,24 @@ export fn Paving.without(
   claim (result.failed_calls().first is none) == has_model_always_worked(@evidence)
 
   // No region that counted toward the limits is lost, so they never narrow.
-  claim every before in @regions {
-    if is_kept(before) { keeps_box(result.regions, before.box) }
+  claim every before in @regions() {
+    if is_kept(before) { keeps_box(result.regions(), before.box) }
   }
 
   claim encloses(result.limits(), @limits())
 
   // Nothing else that was found is lost either: no failure of the model is forgotten, and what
   // another measurement rules out can't widen the limits and be put down to this one.
-  claim every before in @regions {
+  claim every before in @regions() {
     if is_kept(before) or is_ruled_out(before, result.evidence) {
-      keeps_answer(result.regions, before)
+      keeps_answer(result.regions(), before)
     }
   }
 
   // A region's answer is the one that it had before, or else is as in Paving.new, except that an
   // aimed search may pass it by.
-  claim every region in result.regions {
-    (any before in @regions {
+  claim every region in result.regions() {
+    (any before in @regions() {
       before.box == region.box and identical(before.answer, region.answer)
     })
       or if region.answer is some(answer) {
@@ -220,11 +202,11 @@ export fn Paving.without(
   }
 
   evidence = withhold(@evidence, withheld)
-  prove every before in @regions {
+  prove every before in @regions() {
     if is_kept(before) { is_kept_whole(before, evidence) }
   }
 
-  (unchanged, boxes) = reopen(@regions, evidence)
+  (unchanged, boxes) = reopen(@regions(), evidence)
 
   // Both kinds of search rest on this, which the prover is otherwise slow to find.
   prove every region in unchanged { is_judged(region, @unknowns, evidence) }
@@ -238,13 +220,7 @@ export fn Paving.without(
     Findings { ..found, regions: unchanged + found.regions }
   }
 
-  Paving {
-    unknowns: @unknowns,
-    evidence,
-    regions: take findings.regions,
-    model_calls: findings.model_calls,
-    failed_calls: findings.failed_calls,
-  }
+  Paving { unknowns: @unknowns, evidence, findings }
 }
 
 // Returns the paving that results when the measurement at that position is given a new range. The
@@ -262,20 +238,20 @@ export fn Paving.corrected(self, position: Size, range: Range) -> Paving fails B
 
   // No answer is made up.
   claim if succeeds {
-    every region in result.regions {
-      if region.answer is not none { keeps_answer(@regions, region) }
+    every region in result.regions() {
+      if region.answer is not none { keeps_answer(@regions(), region) }
     }
   }
 
   // No work is lost: a region keeps its answer, or its lack of one, unless a search would split it.
   claim if succeeds {
-    every before in @regions {
+    every before in @regions() {
       if is_kept_whole(before, result.evidence) or is_ruled_out(before, result.evidence) {
-        keeps_answer(result.regions, before)
+        keeps_answer(result.regions(), before)
       } else {
         halves(before.box) is some((lower, upper))
-          and has_unasked(result.regions, lower)
-          and has_unasked(result.regions, upper)
+          and has_unasked(result.regions(), lower)
+          and has_unasked(result.regions(), upper)
       }
     }
   }
@@ -284,14 +260,10 @@ export fn Paving.corrected(self, position: Size, range: Range) -> Paving fails B
   check_measurement(evidence[position])
 
   // The excluded regions are judged again too, since the new range may no longer miss their bounds.
-  (whole, boxes) = reopen(@regions, evidence)
-  Paving {
-    unknowns: @unknowns,
-    evidence,
-    regions: whole + boxes.map(box => unasked(box)),
-    model_calls: 0,
-    failed_calls: FailedCalls {},
-  }
+  (whole, boxes) = reopen(@regions(), evidence)
+  regions = whole + boxes.map(box => unasked(box))
+  findings = Findings { regions, model_calls: 0, failed_calls: FailedCalls {} }
+  Paving { unknowns: @unknowns, evidence, findings }
 }
 
 // What's left of the limits when one measurement is withheld.

@@ -6,6 +6,7 @@ import ./grid { Span, Unknown, are_ranges_of, is_on_grid, ranges_of }
 import ./range { Range }
 import ./regions { Region, boxes_at, is_judged, next_boxes, regions_at }
 
+// The regions that a search ends with, and the calls of the model that it made.
 pub data Findings { regions: List<Region>, model_calls: Calls, failed_calls: FailedCalls }
 
 // Every call of the model goes through here, so that claims can name those calls.
