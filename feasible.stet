@@ -8,7 +8,7 @@ import ./src/evidence {
   Answer, Measurement, has_new_range, is_withheld_from, with_new_range, withhold,
 }
 import ./src/failures { Calls, FailedCalls }
-import ./src/grid { Unknown, are_ranges_of, halves, has_ordered_lines, is_grid_cell, whole_box }
+import ./src/grid { Unknown, halves, has_ordered_lines, is_grid_cell, whole_box }
 import ./src/problem { BadProblem, check_measurement, check_problem, is_good_problem }
 import ./src/range { Range }
 import ./src/regions {
@@ -16,9 +16,7 @@ import ./src/regions {
   unasked,
 }
 import ./src/reopening { is_kept_whole, reopen }
-import ./src/search {
-  Findings, are_all_counted, ask, explore, has_model_always_worked, is_first_earliest,
-}
+import ./src/search { Findings, ask, explore, has_models_answer, is_true_account }
 import ./src/summary {
   Limit, Tally, are_limits_of, encloses, is_tally_of, keeps_settled_ends, limits_of, tally_of,
 }
@@ -49,25 +47,14 @@ export fn Paving.new(
   claim if succeeds { ask.calls.size == result.model_calls() }
 
   // Every call that fails is accounted for, whatever then becomes of its region.
-  claim if succeeds { are_all_counted(result.failed_calls(), evidence) }
-  claim if succeeds { is_first_earliest(result.failed_calls(), evidence) }
-
-  // A model that needs mending never seems sound, and a sound one is never blamed.
-  claim if succeeds {
-    (result.failed_calls().first is none) == has_model_always_worked(evidence)
-  }
+  claim if succeeds { is_true_account(result.failed_calls(), evidence) }
 
   // A region's answer is one that the model gave for that region's own ranges, and it only lacks
   // one if the calls ran out.
   claim if succeeds {
     every region in result.regions() {
-      if region.answer is some(answer) {
-        any ask(ranges, _) returned given {
-          are_ranges_of(ranges, region.box, unknowns) and identical(answer, given)
-        }
-      } else {
-        result.model_calls() == max_calls
-      }
+      has_models_answer(region, unknowns)
+        or (region.answer is none and result.model_calls() == max_calls)
     }
   }
 
@@ -112,10 +99,8 @@ export fn Paving.sharpened(
   claim identical(result.unknowns, @unknowns) and identical(result.evidence, @evidence)
   claim ask.calls.size == result.model_calls() and result.model_calls() <= max_calls
 
-  // The failed calls are as in Paving.new, and are only those of this search.
-  claim are_all_counted(result.failed_calls(), @evidence)
-  claim is_first_earliest(result.failed_calls(), @evidence)
-  claim (result.failed_calls().first is none) == has_model_always_worked(@evidence)
+  // The failed calls are only those of this search.
+  claim is_true_account(result.failed_calls(), @evidence)
 
   // No unknown's limits widen, no answer is dropped, and none is made up.
   claim encloses(@limits(), result.limits())
@@ -166,10 +151,8 @@ export fn Paving.without(
   claim ask.calls.size == result.model_calls() and result.model_calls() <= max_calls
   claim every region in result.regions() { region.verdict != :excluded(withheld) }
 
-  // The failed calls are as in Paving.new, and are only those of this search.
-  claim are_all_counted(result.failed_calls(), @evidence)
-  claim is_first_earliest(result.failed_calls(), @evidence)
-  claim (result.failed_calls().first is none) == has_model_always_worked(@evidence)
+  // The failed calls are only those of this search.
+  claim is_true_account(result.failed_calls(), @evidence)
 
   // No region that counted toward the limits is lost, so they never narrow.
   claim every before in @regions() {
@@ -189,16 +172,9 @@ export fn Paving.without(
   // A region's answer is the one that it had before, or else is as in Paving.new, except that an
   // aimed search may pass it by.
   claim every region in result.regions() {
-    (any before in @regions() {
-      before.box == region.box and identical(before.answer, region.answer)
-    })
-      or if region.answer is some(answer) {
-        any ask(ranges, _) returned given {
-          are_ranges_of(ranges, region.box, @unknowns) and identical(answer, given)
-        }
-      } else {
-        aim is not none or result.model_calls() == max_calls
-      }
+    keeps_answer(@regions(), region)
+      or has_models_answer(region, @unknowns)
+      or (region.answer is none and (aim is not none or result.model_calls() == max_calls))
   }
 
   evidence = withhold(@evidence, withheld)

@@ -3,11 +3,11 @@
 import ./feasible { Paving, Widening }
 import ./src/evidence { Answer, Measurement, is_justified, is_usable, is_withheld_from }
 import ./src/failures { Calls }
-import ./src/grid { Span, Unknown, are_ranges_of, holds, is_grid_cell }
+import ./src/grid { Span, Unknown, holds, is_grid_cell }
 import ./src/problem { is_good_problem }
 import ./src/range { Range }
-import ./src/regions { Region, is_kept, is_ruled_out }
-import ./src/search { ask }
+import ./src/regions { Region, is_kept, is_ruled_out, keeps_answer }
+import ./src/search { ask, has_models_answer }
 import ./src/summary { Limit }
 
 spec fn is_in_starting_ranges(point: [F64], unknowns: [Unknown]) -> Bool {
@@ -275,34 +275,23 @@ pub fn widenings_leave_out_nothing_that_fits(
 
   prove every Paving.without(_, _, _, _, _) returned rest {
     every region in rest.regions() {
-      (any before in paving.regions() {
-        before.box == region.box and identical(before.answer, region.answer)
-      })
-        or if region.answer is some(answer) {
-          any ask(ranges, _) returned given {
-            are_ranges_of(ranges, region.box, unknowns) and identical(answer, given)
-          }
-        }
+      keeps_answer(paving.regions(), region)
+        or has_models_answer(region, unknowns)
+        or region.answer is none
     }
   }
 
   prove every region: Region {
-    if is_sound and any before in paving.regions() {
-      before.box == region.box and identical(before.answer, region.answer)
-    } {
+    if is_sound and keeps_answer(paving.regions(), region) {
       is_answer_true_at(point, outcomes, region, unknowns, evidence)
     }
   }
 
-  prove every ask(ranges, _) returned given {
-    every region: Region {
-      if is_sound
-          and has_model_been_true_at(point, outcomes)
-          and region.answer is some(answer)
-          and are_ranges_of(ranges, region.box, unknowns)
-          and identical(answer, given) {
-        is_answer_true_at(point, outcomes, region, unknowns, evidence)
-      }
+  prove every region: Region {
+    if is_sound
+        and has_model_been_true_at(point, outcomes)
+        and has_models_answer(region, unknowns) {
+      is_answer_true_at(point, outcomes, region, unknowns, evidence)
     }
   }
 

@@ -3,11 +3,11 @@
 import ./ends { End, holds_end, is_askable, is_settled }
 import ./evidence { Answer, Measurement, judge }
 import ./failures { Calls, FailedCalls }
-import ./grid { Unknown, are_ranges_of, has_ordered_lines, is_inside, is_on_grid, ranges_of }
+import ./grid { Unknown, has_ordered_lines, is_inside, is_on_grid, ranges_of }
 import ./queue { Aim, EndQueue }
 import ./range { Range }
 import ./regions { Region, is_judged, is_kept, next_boxes, regions_at, unasked }
-import ./search { Findings, are_all_counted, ask, has_model_always_worked, is_first_earliest }
+import ./search { Findings, ask, has_models_answer, is_true_account }
 import ./summary { Limit, are_limits_of, keeps_settled_ends }
 
 // Whether each region that counts toward the limits lies inside an earlier one that did.
@@ -29,10 +29,8 @@ pub spec fn leaves_alone(regions: [Region], earlier: [Region], first_askable: In
 // Whether each answer is the one that the region had, or one that a call gave for its own ranges.
 pub spec fn has_real_answers(regions: [Region], earlier: [Region], unknowns: [Unknown]) -> Bool {
   every at, region in regions {
-    if region.answer is some(answer) {
-      (at < earlier.size and identical(region, earlier[at])) or any ask(ranges, _) returned given {
-        are_ranges_of(ranges, region.box, unknowns) and identical(answer, given)
-      }
+    if region.answer is not none {
+      (at < earlier.size and identical(region, earlier[at])) or has_models_answer(region, unknowns)
     }
   }
 }
@@ -122,9 +120,7 @@ pub fn sharpen(
   claim result.model_calls == max_calls or has_nothing_to_ask(result.regions, axis, first_askable)
 
   claim ask.calls.size == result.model_calls and result.model_calls <= max_calls
-  claim are_all_counted(result.failed_calls, evidence)
-  claim is_first_earliest(result.failed_calls, evidence)
-  claim (result.failed_calls.first is none) == has_model_always_worked(evidence)
+  claim is_true_account(result.failed_calls, evidence)
 
   var model_calls: Calls = 0, failed_calls = FailedCalls {}
   var turns = Turns {
@@ -142,9 +138,7 @@ pub fn sharpen(
     invariant ask.calls.size == model_calls and model_calls <= max_calls
     invariant failed_calls.threw + failed_calls.bad_bounds <= model_calls
     invariant (failed_calls.first is none) == (failed_calls.threw + failed_calls.bad_bounds == 0)
-    invariant are_all_counted(failed_calls, evidence)
-    invariant is_first_earliest(failed_calls, evidence)
-    invariant (failed_calls.first is none) == has_model_always_worked(evidence)
+    invariant is_true_account(failed_calls, evidence)
 
     at = turns.next(regions) else break
     model_calls += 1

@@ -12,14 +12,21 @@ pub data Findings { regions: List<Region>, model_calls: Calls, failed_calls: Fai
 // Every call of the model goes through here, so that claims can name those calls.
 pub fn ask(ranges: [Range], model: fn([Range]) -> Answer) -> Answer { model(ranges) }
 
+// Whether the region has an answer that the model gave for that very region's ranges.
+pub spec fn has_models_answer(region: Region, unknowns: [Unknown]) -> Bool {
+  region.answer is some(answer) and any ask(ranges, _) returned given {
+    are_ranges_of(ranges, region.box, unknowns) and identical(answer, given)
+  }
+}
+
 // Whether each call so far that failed is counted once, under its own kind, and no other call is.
-pub spec fn are_all_counted(failed: FailedCalls, evidence: [Measurement]) -> Bool {
+spec fn are_all_counted(failed: FailedCalls, evidence: [Measurement]) -> Bool {
   failed.threw == ask.calls.count(call => is_thrown(call.result))
     and failed.bad_bounds == ask.calls.count(call => is_broken(call.result, evidence))
 }
 
 // Whether the first failure describes the failed call that all the others came after.
-pub spec fn is_first_earliest(failed: FailedCalls, evidence: [Measurement]) -> Bool {
+spec fn is_first_earliest(failed: FailedCalls, evidence: [Measurement]) -> Bool {
   after ask(ranges, _) returned answer {
     later = ask.calls.count(call => is_thrown(call.result) or is_broken(call.result, evidence))
     if (is_thrown(answer) or is_broken(answer, evidence))
@@ -32,8 +39,16 @@ pub spec fn is_first_earliest(failed: FailedCalls, evidence: [Measurement]) -> B
 }
 
 // Whether each call so far gave bounds that can be used.
-pub spec fn has_model_always_worked(evidence: [Measurement]) -> Bool {
+spec fn has_model_always_worked(evidence: [Measurement]) -> Bool {
   every ask(_, _) returned answer { answer is :bounds(bounds) and is_usable(bounds, evidence) }
+}
+
+// Whether that's a true account of the calls so far that failed. A model that needs mending never
+// seems sound, and a sound one is never blamed.
+pub spec fn is_true_account(failed: FailedCalls, evidence: [Measurement]) -> Bool {
+  are_all_counted(failed, evidence)
+    and is_first_earliest(failed, evidence)
+    and (failed.first is none) == has_model_always_worked(evidence)
 }
 
 // Divides the boxes into judged regions. It goes breadth first, so if the calls run out, every
@@ -49,19 +64,12 @@ pub fn explore(
   claim every cell: List<Int> { regions_at(cell, result.regions) == boxes_at(cell, boxes) }
   claim every region in result.regions { is_judged(region, unknowns, evidence) }
   claim every region in result.regions {
-    if region.answer is some(answer) {
-      any ask(ranges, _) returned given {
-        are_ranges_of(ranges, region.box, unknowns) and identical(answer, given)
-      }
-    } else {
-      result.model_calls == max_calls
-    }
+    has_models_answer(region, unknowns)
+      or (region.answer is none and result.model_calls == max_calls)
   }
 
   claim ask.calls.size == result.model_calls and result.model_calls <= max_calls
-  claim are_all_counted(result.failed_calls, evidence)
-  claim is_first_earliest(result.failed_calls, evidence)
-  claim (result.failed_calls.first is none) == has_model_always_worked(evidence)
+  claim is_true_account(result.failed_calls, evidence)
 
   var open = Deque.of(copy boxes), regions = List<Region>(), model_calls: Calls = 0
   var failed_calls = FailedCalls {}
@@ -77,10 +85,7 @@ pub fn explore(
     invariant (failed_calls.first is none) == (failed_calls.threw + failed_calls.bad_bounds == 0)
 
     // The account is right after every call, so it doesn't matter when the calls run out.
-    invariant are_all_counted(failed_calls, evidence)
-
-    // A first failure is never replaced, and each later one adds to the count of those after it.
-    invariant is_first_earliest(failed_calls, evidence)
+    invariant is_true_account(failed_calls, evidence)
 
     var answer: Answer? = none
     if model_calls < max_calls {
