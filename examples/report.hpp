@@ -2,9 +2,6 @@
 #ifndef REPORT_HPP
 #define REPORT_HPP
 
-#include <cfenv>
-#include <cstdlib>
-#include <optional>
 #include <string>
 #include <vector>
 
@@ -73,46 +70,15 @@ inline std::string speed_row(const feasible::Limits &limits, const feasible::Tal
          open_ends_note(speed) + failed_calls_note(failed);
 }
 
-// The number nearest to a decimal, whatever direction is set.
-inline double read_back(const std::string &text) {
-  std::fenv_t before;
-  std::fegetenv(&before);
-  std::fesetenv(FE_DFL_ENV);
-  const double value = std::strtod(text.c_str(), nullptr);
-  std::fesetenv(&before);
-  return value;
-}
-
-// Rounds a range inward, unless it's so narrow that its ends would then cross.
-inline std::string inward(feasible::Range range) {
-  std::string low = rounded_up("%g", range.low), high = rounded_down("%g", range.high);
-  if (read_back(low) <= read_back(high)) return low + " to " + high;
-  return unrounded(range.low) + " to " + unrounded(range.high);
-}
-
-inline bool misses(feasible::Range a, feasible::Range b) {
-  return a.high < b.low || b.high < a.low;
-}
-
-// Rounds bounds outward, to the fewest decimals that don't hide their missing the measurement. With
-// enough decimals they're exact, so the loop ends.
-inline std::string outward(feasible::Range bounds, std::optional<feasible::Range> measured) {
-  for (int decimals = 1;; decimals++) {
-    const std::string format = "%." + std::to_string(decimals) + "f";
-    const std::string low = rounded_down(format.c_str(), bounds.low);
-    const std::string high = rounded_up(format.c_str(), bounds.high);
-    const bool hides_miss = measured && misses(bounds, *measured) &&
-                            !misses({read_back(low), read_back(high)}, *measured);
-    if (!hides_miss) return low + " to " + high;
-  }
-}
-
 // Describes a region that the skid marks exclude. The sentence stays true if the region is rounded
 // inward, and what it predicts is rounded outward.
 inline std::string exclusion(const feasible::Region &region) {
-  feasible::Range speed = region.ranges[0], friction = region.ranges[1];
-  return "Excluded: " + inward(speed) + " km/h at friction " + inward(friction) + " leaves " +
-         outward(region.predicted[0], region.missed) + " m of " + region.excluded_by + ".";
+  using feasible_rounding::narrowed, feasible_rounding::widened;
+  const auto speed = narrowed(region.ranges[0]), friction = narrowed(region.ranges[1]);
+  const auto marks = widened(region.predicted[0], region.missed);
+  return "Excluded: " + speed.low + " to " + speed.high + " km/h at friction " + friction.low +
+         " to " + friction.high + " leaves " + marks.low + " to " + marks.high + " m of " +
+         region.excluded_by + ".";
 }
 
 }  // namespace report
