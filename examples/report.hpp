@@ -30,6 +30,11 @@ inline std::string failed_cells_note(const feasible::Tally &tally) {
   return tally.model_failed + tally.bad_bounds > 0 ? "  (the model failed in places)" : "";
 }
 
+inline std::string not_asked_note(const feasible::Tally &tally) {
+  if (tally.not_asked == 0) return "";
+  return "  (regions not asked: " + std::to_string(tally.not_asked) + ")";
+}
+
 inline std::string open_ends_note(const feasible::Limit &limit) {
   if (limit.is_low_settled) return limit.is_high_settled ? "" : "  (high end open)";
   return limit.is_high_settled ? "  (low end open)" : "  (both ends open)";
@@ -43,31 +48,32 @@ inline std::string failed_calls_note(const feasible::FailedCalls &failed) {
 
 inline const std::string nothing_fits = "  nothing on the grid fits";
 
-inline std::string findings(const feasible::Limits &limits, const feasible::Tally &tally) {
-  if (!limits) return nothing_fits;
-
-  std::string text;
-  for (const feasible::Limit &limit : *limits) text += column(limit);
-  text += failed_cells_note(tally);
-  if (tally.not_asked > 0) text += "  (regions not asked: " + std::to_string(tally.not_asked) + ")";
-  return text;
+// A row has whatever `findings` says of its limits, or else says that nothing fits. Either way, it
+// ends with any failed calls.
+inline std::string row_with(const feasible::Limits &limits, const feasible::FailedCalls &failed,
+                            auto findings) {
+  return (limits ? findings(*limits) : nothing_fits) + failed_calls_note(failed);
 }
 
-// Failed calls are noted on any row, even one where nothing fits.
+// A row with a column for every unknown.
 inline std::string row(const feasible::Limits &limits, const feasible::Tally &tally,
                        const feasible::FailedCalls &failed) {
-  return findings(limits, tally) + failed_calls_note(failed);
+  return row_with(limits, failed, [&](const std::vector<feasible::Limit> &found) {
+    std::string columns;
+    for (const feasible::Limit &limit : found) columns += column(limit);
+    return columns + failed_cells_note(tally) + not_asked_note(tally);
+  });
 }
 
 // A row for a search that was aimed at the speed, which is the first unknown. Such a search leaves
 // regions unasked even with calls to spare, so it's the ends that say whether it finished.
 inline std::string speed_row(const feasible::Limits &limits, const feasible::Tally &tally,
                              const feasible::FailedCalls &failed) {
-  if (!limits) return nothing_fits + failed_calls_note(failed);
-
-  const feasible::Limit &speed = limits->at(0);
-  return column(speed) + other_grids_notes(*limits) + failed_cells_note(tally) +
-         open_ends_note(speed) + failed_calls_note(failed);
+  return row_with(limits, failed, [&](const std::vector<feasible::Limit> &found) {
+    const feasible::Limit &speed = found.at(0);
+    return column(speed) + other_grids_notes(found) + failed_cells_note(tally) +
+           open_ends_note(speed);
+  });
 }
 
 // Describes a region that the skid marks exclude. The sentence stays true if the region is rounded
