@@ -22,6 +22,9 @@ pub fn reopen(regions: [Region], evidence: [Measurement]) -> (List<Region>, List
     regions_at(cell, result.0) + boxes_at(cell, result.1) == regions_at(cell, regions)
   }
 
+  // Callers need this to show that no answer is made up, and are slow to find it themselves.
+  claim every region in result.0 { keeps_answer(regions, region) }
+
   claim every before in regions {
     if is_kept_whole(before, evidence) { keeps_box(result.0, before.box) }
   }
