@@ -2,28 +2,25 @@
 # Checks that the programs in README.md do what it says.
 . test/building.sh
 
-# Prints the block of README.md that's marked with that language.
+# Prints the blocks of README.md that are marked with that language, or just the one of that number.
 readme_block() {
-  sed -n "/^\`\`\`$1\$/,/^\`\`\`\$/p" README.md | sed '1d;$d'
-}
-
-# The page leaves out the spaces at the ends of lines.
-the_example_prints_what_is_shown() {
-  run examples/accident.cpp >"$scratch/printed"
-  readme_block text >"$scratch/shown"
-  sed 's/ *$//' "$scratch/printed" | diff "$scratch/shown" -
+  awk -v mark='```'"$1" -v wanted="${2-}" '
+    $0 == "```" { is_inside = 0 }
+    is_inside && (wanted == "" || wanted == seen) { print }
+    $0 == mark { is_inside = 1; seen++ }' README.md
 }
 
 # Its limits are the grid lines just outside sqrt(2 * 9.81 * friction * marks), for the frictions
 # and the marks that are left.
-the_pages_program_finds_the_right_speeds() {
+the_pages_program_prints_what_is_shown() {
   readme_block cpp >"$scratch/sample.cpp"
   run "$scratch/sample.cpp" >"$scratch/printed"
-  diff - "$scratch/printed" <<'END'
-all the evidence: 18.75 to 21.5 m/s
-without skid marks: 5 to 45 m/s, or beyond the grid
-without drag sled: 12.75 to 24.75 m/s, or beyond the grid
-END
+  readme_block text 1 | diff - "$scratch/printed"
+}
+
+the_pages_further_lines_run_at_the_end_of_its_main() {
+  { readme_block cpp | sed '$d' && readme_block c++ && echo '}'; } >"$scratch/longer.cpp"
+  run "$scratch/longer.cpp" >"$scratch/printed"
 }
 
 the_pages_program_warns_just_when_an_end_of_some_grid_is_reached() {
@@ -36,6 +33,14 @@ some end reached: 1 to 2 m/s, or beyond the grid
 END
 }
 
-check the_example_prints_what_is_shown
-check the_pages_program_finds_the_right_speeds
+# The page leaves out the spaces at the ends of lines.
+the_example_prints_what_is_shown() {
+  run examples/accident.cpp >"$scratch/printed"
+  readme_block text 2 >"$scratch/shown"
+  sed 's/ *$//' "$scratch/printed" | diff "$scratch/shown" -
+}
+
+check the_pages_program_prints_what_is_shown
+check the_pages_further_lines_run_at_the_end_of_its_main
 check the_pages_program_warns_just_when_an_end_of_some_grid_is_reached
+check the_example_prints_what_is_shown
